@@ -1,4 +1,5 @@
 // Short ways to write weeks and fortunes in tests.
+import ./draft { Draft }
 import ./fortune { Fortune, Link, Prediction, Timing }
 import ./week { Omen, Week }
 
@@ -18,4 +19,18 @@ pub fn will(omen: Omen, link: Link, other: Omen) -> Fortune {
 
 pub fn will_never(omen: Omen, link: Link, other: Omen) -> Fortune {
   Fortune { first: Prediction { is_never: true, omen, timing: Timing { link, omen: other } } }
+}
+
+// A space ends a word, and "<" is Backspace.
+pub fn typed(keys: Str) -> Draft {
+  var draft = Draft.new()
+  for key in keys.chars {
+    match key {
+      ' ' => draft.end_word()
+      '<' => draft.erase()
+      else => draft.type_letter(key)
+    }
+  }
+
+  draft
 }
