@@ -1,0 +1,165 @@
+// Deals the people at a table and outside its window.
+//
+// A deal starts from a fortune, the house's, and then finds weeks to suit it. Most passersby have a
+// diner's events on other days, so it takes a fortune about timing to tell them apart.
+import random { Rng }
+import ./fortune { Fortune, Link, Prediction, Timing, comes_true }
+import ./week { Day, Omen, Week, days_in_week, max_events_a_day }
+
+// As many diners, and as many passersby, as the screen has rows for.
+pub const max_group = 5
+
+// After this many weeks that don't suit the house's fortune, the deal starts over with another.
+const tries_per_week = 400
+
+const names: List<Text> = [
+  "Ada", "Bo", "Cleo", "Dev", "Elsa", "Femi", "Gus", "Hana", "Ivo", "June", "Kofi", "Lena", "Milo",
+  "Nell", "Omar", "Pia", "Quinn", "Rosa", "Sven", "Tess", "Uma", "Vik", "Wen", "Xavi", "Yuri",
+  "Zoe",
+]
+
+pub data Person { name: Text, week: Week }
+
+// How hard a table is.
+pub data Recipe {
+  diners: GroupSize,
+  passersby: GroupSize,
+  // How many different omens are in play, and how many events each week has.
+  omens: OmenCount,
+  events: EventCount,
+  // The form of the house's fortune. With a second link, it has an "and".
+  link: Link,
+  is_never: Bool = false,
+  second_link: Link? = none,
+}
+
+type GroupSize = Int where 1 <= it <= max_group
+type OmenCount = Int where 4 <= it <= 8
+type EventCount = Int where 4 <= it <= 9
+
+pub type Party {
+  pub readonly diners: List<Person>,
+  pub readonly passersby: List<Person>,
+  pub readonly house_fortune: Fortune,
+}
+  // Every table can be won, and even with full marks.
+  claim 1 <= @diners.size <= max_group and 1 <= @passersby.size <= max_group
+  claim every diner in @diners { comes_true(@house_fortune, diner.week) }
+  claim every passerby in @passersby { not comes_true(@house_fortune, passerby.week) }
+
+// This is the only way to make a Party.
+pub fn Party.checked(diners: [Person], passersby: [Person], house_fortune: Fortune) -> Party? {
+  if not (1 <= diners.size <= max_group and 1 <= passersby.size <= max_group) { return none }
+  if not diners.all(diner => house_fortune.fits(diner.week)) { return none }
+  if passersby.any(passerby => house_fortune.fits(passerby.week)) { return none }
+  Party { diners, passersby, house_fortune }
+}
+
+// The tables of an evening, in order. Each brings a new word, or more to read.
+pub const menu = [
+  Recipe { diners: 2, passersby: 3, omens: 4, events: 4, link: :before },
+  Recipe { diners: 3, passersby: 3, omens: 4, events: 5, link: :when },
+  Recipe { diners: 3, passersby: 4, omens: 5, events: 5, link: :until, is_never: true },
+  Recipe { diners: 3, passersby: 4, omens: 5, events: 6, link: :before },
+  Recipe { diners: 4, passersby: 4, omens: 6, events: 6, link: :after, is_never: true },
+  Recipe { diners: 4, passersby: 5, omens: 6, events: 7, link: :until },
+  Recipe { diners: 4, passersby: 5, omens: 7, events: 7, link: :before, second_link: :when },
+  Recipe {
+    diners: 5,
+    passersby: 5,
+    omens: 8,
+    events: 8,
+    link: :until,
+    is_never: true,
+    second_link: :before,
+  },
+]
+
+// This keeps trying, so a recipe has to be one that some weeks can suit.
+pub fn deal(recipe: Recipe, edit rng: Rng) -> Party {
+  loop {
+    if try_deal(recipe, edit rng) is some(party) { return party }
+  }
+}
+
+fn try_deal(recipe: Recipe, edit rng: Rng) -> Party? {
+  omens = shuffled(Omen.all, edit rng)[..recipe.omens]
+  fortune = fortune_for(recipe, omens)
+
+  // Every diner has the omens that the fortune names, and at least three, so that some mislead.
+  common = omens[..if recipe.second_link is none { 3 } else { 4 }]
+  var weeks = List<Week>()
+  for _ in 0..recipe.diners {
+    events = padded(common, recipe.events, omens, edit rng)
+    weeks.push(try arranged(events, fortune, is_true: true, edit rng))
+  }
+
+  // One passerby goes without one of those, so there's always a simple fortune that scores.
+  others = omens.filter(omen => omen != common.last())
+  odd_events = padded(common[..common.size - 1], recipe.events, others, edit rng)
+  var outside: List<Week> = [try arranged(odd_events, fortune, is_true: false, edit rng)]
+  for at in 1..recipe.passersby {
+    events = weeks[at % weeks.size].days.flat_map(day => day)
+    outside.push(try arranged(events, fortune, is_true: false, edit rng))
+  }
+
+  rng.shuffle(edit outside)
+  cast = shuffled(names, edit rng)
+  Party.checked(people(weeks, cast), people(outside, cast[weeks.size..]), fortune)
+}
+
+// The omens are in a random order, so the fortune takes the first few.
+fn fortune_for(recipe: Recipe, omens: [Omen]) -> Fortune {
+  Fortune {
+    first: Prediction {
+      is_never: recipe.is_never,
+      omen: omens[0],
+      timing: Timing { link: recipe.link, omen: omens[1] },
+    },
+    second: recipe.second_link.map(link => {
+      Prediction { omen: omens[2], timing: Timing { link, omen: omens[3] } }
+    }),
+  }
+}
+
+// Adds random omens to `needed`, until there are `count` events.
+fn padded(needed: [Omen], count: Int, omens: [Omen], edit rng: Rng) -> List<Omen> {
+  var events = copy needed
+  while events.size < count { events.push(omens[rng.below(omens.size)]) }
+  events
+}
+
+// Looks for a way to spread these events over a week, so that the fortune turns out as asked.
+fn arranged(events: [Omen], fortune: Fortune, is_true: Bool, edit rng: Rng) -> Week? {
+  for _ in 0..tries_per_week {
+    if scattered(events, edit rng) is some(week) and fortune.fits(week) == is_true { return week }
+  }
+
+  none
+}
+
+// Returns none if an event is left with no day that has room for it.
+fn scattered(events: [Omen], edit rng: Rng) -> Week? {
+  var week = Week.quiet()
+  for omen in shuffled(events, edit rng) {
+    var free = List<Day>()
+    for day in 0..days_in_week {
+      if week.days[day].size < max_events_a_day and not week.has(omen, day) { free.push(day) }
+    }
+
+    day = try rng.choice(free)
+    week.days[day].push(omen)
+  }
+
+  week
+}
+
+fn people(weeks: [Week], cast: [Text]) -> List<Person> {
+  List.filled_by(weeks.size, at => Person { name: cast[at], week: weeks[at] })
+}
+
+fn shuffled<T: Copy>(items: [T], edit rng: Rng) -> List<T> {
+  var list = copy items
+  rng.shuffle(edit list)
+  list
+}
