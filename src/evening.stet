@@ -1,0 +1,81 @@
+// One game: a row of tables, each with one cookie.
+import random { Rng }
+import ./cookie { Cookie, Seconds, bake, seconds_to_harden }
+import ./draft { Draft }
+import ./party { Party, deal, menu }
+
+pub const starting_stars = 3
+
+// Time passes in ticks, so the clock stops whenever nobody calls `tick`.
+pub const ticks_per_second = 10
+pub const ticks_to_harden = seconds_to_harden * ticks_per_second
+
+type Ticks = Int where 0 <= it <= ticks_to_harden
+
+pub type Evening {
+  rng: Rng,
+  // The table's position on the menu.
+  pub readonly course: Size = 0,
+  pub readonly party: Party,
+  pub draft: Draft = Draft.new(),
+  pub readonly ticks_left: Ticks = ticks_to_harden,
+  // The cookies that have been served, which are all that the score and the stars depend on.
+  pub readonly cookies: List<Cookie> = [],
+}
+  // Each earlier table has had exactly one cookie, and this one has had at most one.
+  claim @course < menu.size and @course <= @cookies.size <= @course + 1
+
+pub fn Evening.new(seed: Int) -> Evening {
+  var rng = random.new(seed)
+  party = deal(menu[0], edit rng)
+  Evening { rng, party }
+}
+
+pub fn Evening.score(self) -> Int { @cookies.sum(cookie => cookie.points()) }
+
+pub fn Evening.stars(self) -> Int {
+  starting_stars - @cookies.count(cookie => cookie.costs_a_star())
+}
+
+pub fn Evening.seconds_left(self) -> Seconds { @ticks_left.ceil_div(ticks_per_second) }
+
+// This table's cookie, once it has been served.
+pub fn Evening.served(self) -> Cookie? { @cookies.get(@course) }
+
+pub fn Evening.is_over(self) -> Bool { @stars() <= 0 or @cookies.size == menu.size }
+
+// Bakes the fortune on the slip, if it's a whole one and this table is still waiting.
+pub fn Evening.serve(edit self) {
+  claim @cookies
+    == if (old self).served() is none and (old self).draft.fortune() is some(fortune) {
+      old @cookies + [bake(fortune, old @party, (old self).seconds_left())]
+    } else {
+      old @cookies
+    }
+
+  if @served() is none and @draft.fortune() is some(fortune) {
+    @cookies.push(bake(fortune, @party, @seconds_left()))
+  }
+}
+
+// When time runs out, the cookie goes to the table with whatever is on the slip.
+pub fn Evening.tick(edit self) {
+  claim if (old self).served() is not none or @ticks_left > 0 { @cookies == old @cookies }
+
+  if @served() is not none { return }
+  if @ticks_left > 0 { @ticks_left -= 1 }
+  if @ticks_left == 0 {
+    @serve()
+    if @served() is none { @cookies.push(:empty) }
+  }
+}
+
+pub fn Evening.next_table(edit self) {
+  claim @cookies == old @cookies
+
+  if @served() is none or @is_over() { return }
+  @party = deal(menu[@course + 1], edit @rng)
+  @course += 1
+  @draft = Draft.new()
+  @ticks_left = ticks_to_harden
+}
