@@ -1,0 +1,41 @@
+import ./samples { week_of }
+import ./week { Week }
+
+fn drawn(week: Week, lit: [Omen], verdict: Verdict?) -> Frame {
+  var frame = Frame.new((80, 1))
+  draw(edit frame, 0, Person { name: "Quinn", week }, lit, verdict)
+  frame
+}
+
+fn text_where(frame: Frame, is_wanted: fn(Style) -> Bool) -> List<Text> {
+  frame.runs()[0].filter(run => is_wanted(run.style)).map(run => run.text)
+}
+
+test "a day has room for two events" {
+  expect drawn(week_of("lose, , meet sing, , , , kiss burn"), [], none).text().trim_end()
+    == "   Quinn │  lose   │         │meet sing│         │         │         │kiss burn│"
+}
+
+test "a verdict marks the name, and colors the line from its day on" {
+  week = week_of("lose, , , , , meet")
+  fulfilled = drawn(week, [], Verdict { is_true: true, day: 5 })
+  expect fulfilled.text().trim_end()
+    == " ✓ Quinn │  lose   │         │         │         │         │━━meet━━━│━━━━━━━━━│"
+  expect text_where(fulfilled, style => style.color == :red).is_empty()
+
+  broken = drawn(week, [], Verdict { is_true: false, day: 6 })
+  expect text_where(broken, style => style.color == :red) == ["✗ Quinn", "╍╍╍╍╍╍╍╍╍"]
+}
+
+test "the omens of the fortune stand out" {
+  frame = drawn(week_of("lose, sing meet, lose"), [:lose, :meet], none)
+  expect text_where(frame, style => style.reverse) == ["lose", "meet", "lose"]
+}
+
+test "a timeline shows all of a week's events, each on its day" (week: Week, verdict: Verdict?) {
+  cells = drawn(week, [], verdict).text().split_text("│").list()
+  for day, events in week.days {
+    shown = cells[day + 1].replace("━", " ").replace("╍", " ")
+    expect shown.words().list().join(" ") == events.map(omen => omen.name).join(" ")
+  }
+}
