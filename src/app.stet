@@ -2,20 +2,49 @@
 import extra/tui { Key }
 import ./draft { Draft }
 import ./evening { Evening }
+import ./week { days_in_week }
+
+// Once a cookie is served, the week plays out at this pace.
+const ticks_per_day = 3
+const ticks_to_reveal = days_in_week * ticks_per_day
+
+type RevealTicks = Int where 0 <= it <= ticks_to_reveal
 
 pub data App {
   evening: Evening,
   // Enter was the last key, and the slip didn't hold a whole fortune.
   was_refused: Bool = false,
+  reveal_ticks: RevealTicks = 0,
+  // After the reveal, the timelines can show the house's fortune in place of the player's.
+  shows_house: Bool = false,
 }
 
 pub fn App.new(seed: Int) -> App { App { evening: Evening.new(seed) } }
 
-pub fn App.tick(edit self) { @evening.tick() }
+pub fn App.days_revealed(self) -> Int { @reveal_ticks / ticks_per_day }
 
+pub fn App.is_revealed(self) -> Bool { @reveal_ticks == ticks_to_reveal }
+
+pub fn App.tick(edit self) {
+  if @evening.served() is none { @evening.tick() } else if not @is_revealed() { @reveal_ticks += 1 }
+}
+
+// Keys do nothing during the reveal, so that a player who's still typing when time runs out
+// doesn't skip the verdict.
 pub fn App.press(edit self, key: Key) {
   @was_refused = false
-  if @evening.served() is none { @write(key) } else if key is :enter { @evening.next_table() }
+  if @evening.served() is none {
+    @write(key)
+  } else if @is_revealed() {
+    if key is :tab { @shows_house = not @shows_house }
+    if key is :enter { @leave_table() }
+  }
+}
+
+fn App.leave_table(edit self) {
+  @evening.next_table()
+  @reveal_ticks = 0
+  @shows_house = false
 }
 
 fn App.write(edit self, key: Key) {

@@ -15,6 +15,14 @@ pub data Fortune { first: Prediction, second: Prediction? = none }
 // `day` is when the outcome became certain, which is the last day if it took the whole week.
 pub data Verdict { is_true: Bool, day: Day }
 
+pub fn Fortune.omens(self) -> List<Omen> {
+  if @second is some(second) { @first.omens() + second.omens() } else { @first.omens() }
+}
+
+fn Prediction.omens(self) -> List<Omen> {
+  if @timing is some(timing) { [@omen, timing.omen] } else { [@omen] }
+}
+
 // What the words mean. This is only for claims, and `judge` is proved to agree with it.
 spec fn is_fulfilled(prediction: Prediction, week: Week) -> Bool {
   omen = prediction.omen

@@ -1,13 +1,13 @@
 // The page that the game is played on: the clock, everyone's weeks and the slip.
 import extra/tui { Frame }
 import ./app { App }
-import ./draft { Draft }
+import ./cookie { Cookie, points_per_passerby }
+import ./draft { Draft, Slip, sentence }
 import ./evening { Evening, starting_stars, ticks_to_harden }
-import ./fortune { Fortune }
 import ./palette
 import ./party { Party, Person, menu }
 import ./slip
-import ./timeline
+import ./timeline { Reading }
 import ./week { Omen }
 
 const weeks_top = 2
@@ -21,26 +21,31 @@ const hurry_seconds = 15
 
 pub fn draw(edit frame: Frame, app: App) {
   evening = app.evening
-  draw_header(edit frame, evening)
+  draw_header(edit frame, app)
   draw_clock(edit frame, evening)
   if evening.served() is some(cookie) {
-    draw_weeks(edit frame, evening.party, evening.draft.omens(), cookie.fortune())
-    frame.put(1, keys_row, "Enter go on", palette.faint)
+    draw_served(edit frame, app, cookie)
   } else {
     draw_weeks(edit frame, evening.party, evening.draft.omens(), none)
     draw_draft(edit frame, evening.draft, app.was_refused)
   }
 }
 
-pub fn stars(evening: Evening) -> Text {
-  "★".repeat(evening.stars()) + "☆".repeat(starting_stars - evening.stars())
-}
+pub fn stars(count: Int) -> Text { "★".repeat(count) + "☆".repeat(starting_stars - count) }
 
-fn draw_header(edit frame: Frame, evening: Evening) {
+fn draw_header(edit frame: Frame, app: App) {
+  var score = app.evening.score(), stars_left = app.evening.stars()
+
+  // The header mustn't give away a verdict that's still being revealed.
+  if app.evening.served() is some(cookie) and not app.is_revealed() {
+    score -= cookie.points()
+    if cookie.costs_a_star() { stars_left += 1 }
+  }
+
   frame.put(1, 0, "Fortunes That Come True", palette.gold)
-  frame.put(39, 0, "Table {evening.course + 1} of {menu.size}", palette.plain)
-  frame.put(58, 0, stars(evening), palette.gold)
-  frame.put(68, 0, "Score {"{evening.score()}".pad_start(5)}", palette.strong)
+  frame.put(39, 0, "Table {app.evening.course + 1} of {menu.size}", palette.plain)
+  frame.put(58, 0, stars(stars_left), palette.gold)
+  frame.put(68, 0, "Score {"{score}".pad_start(5)}", palette.strong)
 }
 
 fn draw_clock(edit frame: Frame, evening: Evening) {
@@ -61,22 +66,19 @@ table texture(seconds: Int) -> Str {
 }
 
 // The weeks are centered above the slip, with a gap between the groups.
-fn draw_weeks(edit frame: Frame, party: Party, lit: [Omen], judged: Fortune?) {
+fn draw_weeks(edit frame: Frame, party: Party, lit: [Omen], reading: Reading?) {
   height = party.diners.size + party.passersby.size + 3
   top = weeks_top + (slip_top - weeks_top - height).ceil_div(2)
   timeline.draw_heading(edit frame, top, "Diners")
-  draw_group(edit frame, top + 1, party.diners, lit, judged)
+  draw_group(edit frame, top + 1, party.diners, lit, reading)
 
   outside = top + party.diners.size + 2
   timeline.draw_heading(edit frame, outside, "Passersby")
-  draw_group(edit frame, outside + 1, party.passersby, lit, judged)
+  draw_group(edit frame, outside + 1, party.passersby, lit, reading)
 }
 
-fn draw_group(edit frame: Frame, top: Int, people: [Person], lit: [Omen], judged: Fortune?) {
-  for at, person in people {
-    verdict = judged.map(fortune => fortune.judge(person.week))
-    timeline.draw(edit frame, top + at, person, lit, verdict)
-  }
+fn draw_group(edit frame: Frame, top: Int, people: [Person], lit: [Omen], reading: Reading?) {
+  for at, person in people { timeline.draw(edit frame, top + at, person, lit, reading) }
 }
 
 fn draw_draft(edit frame: Frame, draft: Draft, was_refused: Bool) {
@@ -114,4 +116,61 @@ fn draw_draft(edit frame: Frame, draft: Draft, was_refused: Bool) {
 
   keys = "Space finish the word   Enter serve   Backspace erase   Ctrl-U clear"
   frame.put(1, keys_row, keys, palette.faint)
+}
+
+fn draw_served(edit frame: Frame, app: App, cookie: Cookie) {
+  party = app.evening.party
+  shown = if app.shows_house { party.house_fortune } else { cookie.fortune() }
+  if shown is some(fortune) {
+    draw_weeks(edit frame, party, fortune.omens(), Reading { fortune, days: app.days_revealed() })
+    _ = slip.draw(
+      edit frame,
+      slip_top,
+      Slip { written: sentence(fortune), suggested: "" },
+      palette.faint,
+    )
+    slip.draw_meaning(edit frame, meaning_top, fortune)
+  } else {
+    draw_weeks(edit frame, party, [], none)
+    _ = slip.draw(edit frame, slip_top, Slip { written: "", suggested: "" }, palette.faint)
+  }
+
+  if not app.is_revealed() {
+    news = if cookie is :empty {
+      "Time's up!"
+    } else {
+      "The week goes by… {timeline.day_names[app.days_revealed()]}"
+    }
+
+    return frame.put(1, advice_row, news, palette.gold)
+  }
+
+  if app.shows_house {
+    frame.put(3, slip_top, " The house's fortune ", palette.gold)
+    frame.put(1, advice_row, "This one fits every diner, and none of the passersby.", palette.gold)
+    frame.put(1, keys_row, "Enter go on   Tab see your cookie", palette.faint)
+  } else {
+    frame.put(1, advice_row, outcome(cookie, party), palette.for_truth(not cookie.costs_a_star()))
+    frame.put(1, keys_row, "Enter go on   Tab see the house's fortune", palette.faint)
+  }
+}
+
+fn outcome(cookie: Cookie, party: Party) -> Text {
+  match cookie {
+    :empty => "The cookie hardened with no fortune inside. You lose a star."
+    :wrong(fortune) => {
+      unlucky = party.diners.first_where(diner => not fortune.fits(diner.week))
+        else panic("a wrong fortune fails a diner")
+      "Of course {unlucky.name} gets the cookie, and it doesn't come true. You lose a star."
+    }
+    :right(_, earnings) if earnings.missed == 0 => {
+      "It comes true, but so it does for everyone outside. No points."
+    }
+    :right(_, earnings) => {
+      praise = if earnings.missed == party.passersby.size { "Uncanny!" } else { "It comes true!" }
+      missed = "False for {earnings.missed} of {party.passersby.size} passersby"
+      sum = "{earnings.missed} × {points_per_passerby} + {earnings.time_bonus} for time"
+      "{praise} {missed}: {sum} = {cookie.points()}"
+    }
+  }
 }

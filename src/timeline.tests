@@ -1,9 +1,9 @@
-import ./samples { week_of }
+import ./samples { week_of, will }
 import ./week { Week }
 
-fn drawn(week: Week, lit: [Omen], verdict: Verdict?) -> Frame {
+fn drawn(week: Week, lit: [Omen], reading: Reading?) -> Frame {
   var frame = Frame.new((80, 1))
-  draw(edit frame, 0, Person { name: "Quinn", week }, lit, verdict)
+  draw(edit frame, 0, Person { name: "Quinn", week }, lit, reading)
   frame
 }
 
@@ -18,13 +18,19 @@ test "a day has room for two events" {
 
 test "a verdict marks the name, and colors the line from its day on" {
   week = week_of("lose, , , , , meet")
-  fulfilled = drawn(week, [], Verdict { is_true: true, day: 5 })
+  fulfilled = drawn(week, [], Reading { fortune: will(:lose, :before, :meet), days: 7 })
   expect fulfilled.text().trim_end()
-    == " ✓ Quinn │  lose   │         │         │         │         │━━meet━━━│━━━━━━━━━│"
+    == " ✓ Quinn │──lose───│─────────│─────────│─────────│─────────│━━meet━━━│━━━━━━━━━│"
   expect text_where(fulfilled, style => style.color == :red).is_empty()
 
-  broken = drawn(week, [], Verdict { is_true: false, day: 6 })
+  broken = drawn(week, [], Reading { fortune: will(:meet, :before, :lose), days: 7 })
   expect text_where(broken, style => style.color == :red) == ["✗ Quinn", "╍╍╍╍╍╍╍╍╍"]
+}
+
+test "a verdict stays hidden until its day has played out" {
+  reading = Reading { fortune: will(:lose, :before, :meet), days: 2 }
+  expect drawn(week_of("lose, , meet"), [], reading).text().trim_end()
+    == "   Quinn │──lose───│─────────│  meet   │         │         │         │         │"
 }
 
 test "the omens of the fortune stand out" {
@@ -32,10 +38,10 @@ test "the omens of the fortune stand out" {
   expect text_where(frame, style => style.reverse) == ["lose", "meet", "lose"]
 }
 
-test "a timeline shows all of a week's events, each on its day" (week: Week, verdict: Verdict?) {
-  cells = drawn(week, [], verdict).text().split_text("│").list()
+test "a timeline shows all of a week's events, each on its day" (week: Week, reading: Reading?) {
+  cells = drawn(week, [], reading).text().split_text("│").list()
   for day, events in week.days {
-    shown = cells[day + 1].replace("━", " ").replace("╍", " ")
+    shown = cells[day + 1].replace("─", " ").replace("━", " ").replace("╍", " ")
     expect shown.words().list().join(" ") == events.map(omen => omen.name).join(" ")
   }
 }

@@ -71,15 +71,50 @@ test "the cookie hardens as time passes" {
   player.waits(80s)
   expect player.sees("Cookie is crisp") and player.sees("10s")
   player.waits(10s)
-  expect player.sees("Cookie is hard") and player.sees("★★☆")
+  expect player.sees("Cookie is hard") and player.sees("Time's up")
+  player.waits(3s)
+  expect player.sees("no fortune inside") and player.sees("★★☆")
 }
 
 test "a served fortune is scored, and Enter brings the next table" {
   var player = Player.new()
   player.waits(5s)
   player.types("{player.house_fortune()}\r")
+  expect player.sees("Score     0") and not player.sees("✓")
+  player.waits(3s)
   expect player.sees("Score   385")
+  expect player.sees("Uncanny! False for 3 of 3 passersby: 3 × 100 + 85 for time = 385")
   expect player.frame().text().count("✓") == 2 and player.frame().text().count("✗") == 3
   player.types("\r")
   expect player.sees("Table 2 of 8") and player.sees("90s")
+}
+
+test "a false fortune goes to a diner that it fails, and Tab shows the house's" {
+  var player = Player.new()
+  player.types("find\r")
+  expect player.sees("★★★")
+  player.waits(3s)
+  expect player.sees("✗ Yuri") and player.sees("✓ June")
+  expect player.sees("Yuri gets the cookie") and player.sees("★★☆")
+
+  player.types("\t")
+  expect player.sees(player.house_fortune()) and player.sees("✓ Yuri")
+  player.types("\t")
+  expect player.sees("you will find a coin") and player.sees("✗ Yuri")
+}
+
+test "a fortune that fits everyone is called out" {
+  var player = Player.new()
+  player.types("burn\r")
+  player.waits(3s)
+  expect player.sees("No points") and player.sees("★★★")
+}
+
+test "keys that come just too late don't skip the verdict" {
+  var player = Player.new()
+  player.types("lose before ")
+  player.waits(90500ms)
+  player.types("meet\r\r")
+  player.waits(3s)
+  expect player.sees("Table 1 of 8") and player.sees("no fortune inside")
 }
