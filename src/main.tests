@@ -10,6 +10,14 @@ with Env = FakeEnv { vars: Map(), arguments: ["--seed", "1"] },
   Stdout, Console = FakeStdout.new(),
   Terminal = FakeTerminal.new()
 
+test "a cookie hardens on the real clock, and q quits from the pause" {
+  run_as_written()  // If the q were lost, the program would rightly keep running.
+  Stdin.after(1s, "\r")
+  Stdin.after(95s, "\x1bq")
+  expect main() == 0 and Terminal.mode is :normal
+  expect Stdout.out.contains("hardened")
+}
+
 test "Ctrl-C ends the game, and the terminal is put back" {
   run_as_written()
   Stdin.after(1s, "\x03")

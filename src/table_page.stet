@@ -114,7 +114,7 @@ fn draw_draft(edit frame: Frame, draft: Draft, was_refused: Bool) {
     frame.append("  none, since the slip is full", palette.faint)
   }
 
-  keys = "Space finish the word   Enter serve   Backspace erase   Ctrl-U clear"
+  keys = "Space finish word   Enter serve   Backspace erase   Ctrl-U clear   Esc pause"
   frame.put(1, keys_row, keys, palette.faint)
 }
 

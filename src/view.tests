@@ -4,13 +4,16 @@ import ./draft { sentence }
 import ./fortune { Fortune }
 
 const backspace = "\x7f"
+const escape = "\x1b"
 const ctrl_u = "\x15"
 
 type Player { app: App, session: ui.Session }
 
+// A player who has just left the title page.
 fn Player.new(seed: Int = 1) -> Player {
   var player = Player { app: App.new(seed), session: ui.Session.new((80, 24)) }
-  _ = player.frame()
+  expect player.sees("Enter start")
+  player.types("\r")
   player
 }
 
@@ -117,4 +120,45 @@ test "keys that come just too late don't skip the verdict" {
   player.types("meet\r\r")
   player.waits(3s)
   expect player.sees("Table 1 of 8") and player.sees("no fortune inside")
+}
+
+test "a pause stops the clock, hides the weeks and keeps the slip" {
+  var player = Player.new()
+  player.types("sing{escape}")
+  player.waits(2m)
+  player.types("x{ctrl_u}")
+  expect player.sees("The cookie will wait") and not player.sees("Yuri")
+  player.types("\r")
+  expect player.sees("90s") and player.sees("you will sing in public")
+}
+
+test "q is a letter at the table, and quits from the pause" {
+  var player = Player.new()
+  player.types("q")
+  expect not player.session.has_quit()
+  player.types("{escape}q")
+  expect player.session.has_quit()
+}
+
+test "a whole evening ends in the bill, and another can follow" {
+  var player = Player.new()
+  first_party = player.app.evening.party
+  for _ in 0..8 {
+    player.types("{player.house_fortune()}\r")
+    player.waits(3s)
+    player.types("\r")
+  }
+
+  expect player.sees("Total  4020") and player.sees("never be doubted")
+  player.types("\r")
+  expect player.sees("Table 1 of 8") and player.sees("Score     0")
+  expect player.app.evening.party != first_party
+
+  for _ in 0..3 {
+    player.types("s u s\r")
+    player.waits(3s)
+    player.types("\r")
+  }
+
+  expect player.sees("☆☆☆") and player.sees("other work") and player.sees("Previous best  4020")
 }

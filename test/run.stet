@@ -1,6 +1,4 @@
 // Types into the built program, PROGRAM, on a terminal of its own, and checks what it draws.
-//
-// Keep this to starting, a key or two and quitting. Test whole screens with a ui.Session.
 import exec
 import net
 import settings
@@ -28,12 +26,16 @@ fn main() {
   :started(child) = exec.start(program, options) else panic("it didn't start")
   terminal = Exec.stream(child, :input) else panic("it has no terminal")
   var screen = tui.Pane.new(80, 24, 0)
+  wait_for(terminal, edit screen, "Enter start")
+  terminal.add("\r".bytes)
   wait_for(terminal, edit screen, "Table 1 of 8")
   terminal.add("l b m".bytes)
   wait_for(terminal, edit screen, "you will lose something before you meet a stranger")
-  terminal.add("\x03".bytes)
+  terminal.add("\r".bytes)
+  wait_for(terminal, edit screen, "Enter go on")
+  terminal.add("\x1bq".bytes)
 
   // Read to the end, since it can't end while the terminal's buffer is full.
   while tasks.limit_waits(10s, () => terminal.next()) is not none {}
-  if not exec.wait_for_end(child) is :exited(130) { panic("it didn't end cleanly") }
+  if not exec.wait_for_end(child) is :exited(0) { panic("it didn't end cleanly") }
 }

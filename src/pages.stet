@@ -1,0 +1,95 @@
+// The pages around the game: the rules, and the bill at the end of an evening.
+import extra/tui { Frame }
+import ./app { App }
+import ./cookie { points_per_passerby, seconds_to_harden }
+import ./draft { sentence }
+import ./evening { starting_stars }
+import ./palette
+import ./party { menu }
+import ./slip
+import ./table_page { stars }
+
+const keys_row = 23
+
+const cookie_art: [Str; 5] = [
+  "     ▄▄███████▄▄",
+  "   ▄█████████████▄",
+  "  ████████▀████████",
+  " ███████▀   ▀███████",
+  "  ▀▀▀▀         ▀▀▀▀",
+]
+
+const words: [(Str, Str); 6] = [
+  ("before", "on an earlier day: the same day doesn't count"),
+  ("after", "on a later day"),
+  ("when", "on the same day"),
+  ("until", "every day from Monday, up to the first time that it happens"),
+  ("never", "not once, as in \"you will never sing in public until…\""),
+  ("and", "joins two predictions, which both have to come true"),
+]
+
+fn draw_banner(edit frame: Frame, text: Str) {
+  for row, line in cookie_art { frame.put(10, 1 + row, line, palette.gold) }
+  rule = "─".repeat(text.char_count() + 4)
+  frame.put(30, 2, "{rule}╮", palette.faint)
+  frame.put(32, 3, text, palette.strong)
+  frame.append("  │", palette.faint)
+  frame.put(30, 4, "{rule}╯", palette.faint)
+}
+
+// This is also the pause page, since it hides the weeks.
+pub fn draw_rules(edit frame: Frame, banner: Str, keys: Str) {
+  draw_banner(edit frame, banner)
+  story = [
+    "You can see everyone's coming week, but not who will get the cookie.",
+    "In the {seconds_to_harden} seconds that it takes to harden, write one fortune that comes",
+    "true for every diner, or lose one of your {starting_stars} stars. Be bold: each passerby",
+    "that it's false for earns you {points_per_passerby} points. There are {menu.size} tables tonight.",
+  ]
+  for row, line in story { frame.put(3, 7 + row, line, palette.plain) }
+
+  for row, (word, meaning) in words {
+    frame.put(5, 12 + row, word, palette.strong)
+    frame.put(14, 12 + row, meaning, palette.plain)
+  }
+
+  frame.put(3, 19, "Type a fortune in full, or just the start of each main word:", palette.plain)
+  frame.put(5, 20, "l b m   ", palette.gold)
+  for word in "you will lose something before you meet a stranger".words() {
+    frame.append(" {word}", slip.style_of(word))
+  }
+
+  frame.put(1, keys_row, keys, palette.faint)
+}
+
+pub fn draw_bill(edit frame: Frame, app: App) {
+  evening = app.evening
+  draw_banner(edit frame, farewell(evening.stars(), evening.score()))
+  for at, cookie in evening.cookies {
+    row = 8 + at
+    mark = if cookie.costs_a_star() { "✗" } else { "✓" }
+    text = if cookie.fortune() is some(fortune) { sentence(fortune) } else { "(an empty cookie)" }
+    frame.put(3, row, mark, palette.for_truth(not cookie.costs_a_star()))
+    frame.put(5, row, tui.truncate(text, 66), palette.plain)
+    frame.put(72, row, "{cookie.points()}".pad_start(5), palette.plain)
+  }
+
+  total_row = 9 + evening.cookies.size
+  frame.put(3, total_row - 1, "─".repeat(74), palette.faint)
+  frame.put(3, total_row, stars(evening.stars()), palette.gold)
+  frame.put(66, total_row, "Total {"{evening.score()}".pad_start(5)}", palette.strong)
+  if app.best_before is some(best) {
+    frame.put(58, total_row + 1, "Previous best {"{best}".pad_start(5)}", palette.faint)
+  }
+
+  frame.put(1, keys_row, "Enter another evening   Q quit", palette.faint)
+}
+
+// A flawless evening earns 3,300 points, and up to 720 more for time.
+table farewell(stars_left: Int, score: Int) -> Str {
+  0 | _           => "You will soon find other work"
+  _ | 0..=1499    => "You will try something bolder"
+  _ | 1500..=2499 => "You will be asked back"
+  _ | 2500..=3299 => "You will be the talk of the town"
+  _ | _           => "You will never be doubted again"
+}
