@@ -6,12 +6,36 @@ import ./evening { ticks_per_second }
 import ./pages
 import ./table_page
 
+// Every page is this size, and is centered on a larger screen.
+const page_columns = 80
+const page_rows = 24
+
 // This runs again after every key or timer, so it changes the app only inside a handler.
 pub fn show(edit app: App) {
+  ui.with_size((columns, rows) => {
+    if columns >= page_columns and rows >= page_rows {
+      play(edit app)
+    } else {
+      // Some events would be cut off, so the game waits.
+      ui.text("Make the window at least {page_columns} by {page_rows}, or press Q to quit.")
+      if ui.is_pressed(:char('q')) or ui.is_pressed(:char('Q')) { ui.quit() }
+    }
+  })
+}
+
+fn play(edit app: App) {
   ui.intercept_keys(event => handle(edit app, event))
   if ui.every("clock", 1s / ticks_per_second) { app.tick() }
   if app.has_quit { ui.quit() }
-  ui.canvas((edit frame) => draw(edit frame, app))
+
+  ui.canvas((edit screen) => {
+    var page = Frame.new((page_columns, page_rows))
+    draw(edit page, app)
+    left = max(screen.columns - page_columns, 0) / 2
+    top = max(screen.rows - page_rows, 0) / 2
+    screen.put_frame(left, top, page)
+    screen.cursor = page.cursor.map(((column, row)) => (left + column, top + row))
+  })
 }
 
 fn draw(edit frame: Frame, app: App) {
@@ -27,6 +51,7 @@ fn draw(edit frame: Frame, app: App) {
 fn handle(edit app: App, event: Event) -> Bool {
   match event {
     :key(key, :plain) => app.press(key)
+    :key(:char('h'), :ctrl) => app.press(:backspace)  // Some terminals send this for Backspace.
     :key(:char('u'), :ctrl) => app.clear_slip()
     else => return false
   }

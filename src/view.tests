@@ -2,6 +2,7 @@
 import extra/tui { Frame }
 import ./draft { sentence }
 import ./fortune { Fortune }
+import ./samples { typed }
 
 const backspace = "\x7f"
 const escape = "\x1b"
@@ -161,4 +162,62 @@ test "a whole evening ends in the bill, and another can follow" {
   }
 
   expect player.sees("☆☆☆") and player.sees("other work") and player.sees("Previous best  4020")
+}
+
+test "the game waits while the window is too small to show every event" {
+  var player = Player.new()
+  player.session.resize(each((79, 24), (80, 23)))
+  expect player.sees("at least 80 by 24")
+  player.types("sing\r")
+  player.waits(2m)
+
+  player.session.resize((100, 30))
+  expect player.sees("90s") and player.frame().cursor == (13, 19)
+  player.waits(1s)
+  expect player.sees("89s")
+}
+
+test "a screen of any size can be drawn, and left" (columns: u8, rows: u8) {
+  var player = Player.new()
+  player.session.resize((Int(columns), Int(rows)))
+  _ = player.frame()
+  player.types("{escape}q")
+  expect player.session.has_quit()
+}
+
+test "the largest table shows everyone's whole week" (seed: Int) {
+  var player = Player.new(seed)
+  for _ in 0..7 {
+    player.app.evening.draft = typed(player.house_fortune())
+    player.app.evening.serve()
+    player.app.evening.next_table()
+  }
+
+  party = player.app.evening.party
+  rows = player.frame().text().lines().map(line => line.replace(" ", ""))
+  for person in party.diners + party.passersby {
+    days = person.week.days.map(events => events.map(omen => omen.name).join(""))
+    expect rows.has("{person.name}│{days.join("│")}│")
+  }
+}
+
+test "no keys upset the score or the stars" (seed: Int, picks: List<u8>) {
+  keys = ["l ", "s u s\r", "b", "n ", "an ", "é", "\r", "\r", "\t", backspace, ctrl_u, "\x1b[A"]
+  var player = Player.new(seed)
+  for pick in picks.first_items(40) {
+    match pick % 8 {
+      0 => for _ in 0..30 { player.app.tick() }
+      1 => player.types("{player.house_fortune()}\r")
+      else => player.types(keys[pick / 8 % keys.size])
+    }
+
+    evening = player.app.evening
+    expect 0 <= evening.stars() <= 3 and 0 <= evening.score() <= 590 * evening.cookies.size
+  }
+}
+
+test "either code for Backspace erases" {
+  var player = Player.new()
+  player.types("sx{each(backspace, "\x08")}")
+  expect player.sees("you will sing in public")
 }
