@@ -44,17 +44,18 @@ pub fn draw_rules(edit frame: Frame, banner: Str, keys: Str) {
     "You can see everyone's coming week, but not who will get the cookie.",
     "In the {seconds_to_harden} seconds that it takes to harden, write one fortune that comes",
     "true for every diner, or lose one of your {starting_stars} stars. Be bold: each passerby",
-    "that it's false for earns you {points_per_passerby} points. There are {menu.size} tables tonight.",
+    "that it's false for earns you {points_per_passerby} points. At each of tonight's {menu.size} tables,",
+    "there's a fortune that fits all the diners and none of the passersby.",
   ]
   for row, line in story { frame.put(3, 7 + row, line, palette.plain) }
 
   for row, (word, meaning) in words {
-    frame.put(5, 12 + row, word, palette.strong)
-    frame.put(14, 12 + row, meaning, palette.plain)
+    frame.put(5, 13 + row, word, palette.strong)
+    frame.put(14, 13 + row, meaning, palette.plain)
   }
 
-  frame.put(3, 19, "Type a fortune in full, or just the start of each main word:", palette.plain)
-  frame.put(5, 20, "l b m   ", palette.gold)
+  frame.put(3, 20, "Type a fortune in full, or just the start of each main word:", palette.plain)
+  frame.put(5, 21, "l b m   ", palette.gold)
   for word in "you will lose something before you meet a stranger".words() {
     frame.append(" {word}", slip.style_of(word))
   }

@@ -27,12 +27,26 @@ pub data Recipe {
   // How many different omens are in play, and how many events each week has.
   omens: OmenCount,
   events: EventCount,
-  // The form of the house's fortune. With a second link, it has an "and".
-  link: Link,
-  is_never: Bool = false,
-  second_link: Link? = none,
+  // The house's fortune takes one of the first few forms, or two of them if it has an "and".
+  forms: FormCount,
+  has_and: Bool = false,
 }
 
+data Form { link: Link, is_never: Bool = false }
+
+// The forms that a house's prediction can take, from the easiest to spot to the hardest.
+const forms = [
+  Form { link: :before },
+  Form { link: :when },
+  Form { link: :until, is_never: true },
+  Form { link: :after },
+  Form { link: :before, is_never: true },
+  Form { link: :until },
+  Form { link: :after, is_never: true },
+  Form { link: :when, is_never: true },
+]
+
+type FormCount = Int where 1 <= it <= forms.size
 type GroupSize = Int where 1 <= it <= max_group
 type OmenCount = Int where 4 <= it <= 8
 type EventCount = Int where 4 <= it <= 9
@@ -55,24 +69,16 @@ pub fn Party.checked(diners: [Person], passersby: [Person], house_fortune: Fortu
   Party { diners, passersby, house_fortune }
 }
 
-// The tables of an evening, in order. Each brings a new word, or more to read.
+// The tables of an evening, in order.
 pub const menu = [
-  Recipe { diners: 2, passersby: 3, omens: 4, events: 4, link: :before },
-  Recipe { diners: 3, passersby: 3, omens: 4, events: 5, link: :when },
-  Recipe { diners: 3, passersby: 4, omens: 5, events: 5, link: :until, is_never: true },
-  Recipe { diners: 3, passersby: 4, omens: 5, events: 6, link: :before },
-  Recipe { diners: 4, passersby: 4, omens: 6, events: 6, link: :after, is_never: true },
-  Recipe { diners: 4, passersby: 5, omens: 6, events: 7, link: :until },
-  Recipe { diners: 4, passersby: 5, omens: 7, events: 7, link: :before, second_link: :when },
-  Recipe {
-    diners: 5,
-    passersby: 5,
-    omens: 8,
-    events: 8,
-    link: :until,
-    is_never: true,
-    second_link: :before,
-  },
+  Recipe { diners: 2, passersby: 3, omens: 4, events: 4, forms: 1 },
+  Recipe { diners: 3, passersby: 3, omens: 4, events: 5, forms: 2 },
+  Recipe { diners: 3, passersby: 4, omens: 5, events: 5, forms: 3 },
+  Recipe { diners: 3, passersby: 4, omens: 5, events: 6, forms: 5 },
+  Recipe { diners: 4, passersby: 4, omens: 6, events: 6, forms: 8 },
+  Recipe { diners: 4, passersby: 5, omens: 6, events: 7, forms: 8 },
+  Recipe { diners: 4, passersby: 5, omens: 7, events: 7, forms: 5, has_and: true },
+  Recipe { diners: 5, passersby: 5, omens: 8, events: 8, forms: 8, has_and: true },
 ]
 
 // This keeps trying, so a recipe has to be one that some weeks can suit.
@@ -84,10 +90,10 @@ pub fn deal(recipe: Recipe, edit rng: Rng) -> Party {
 
 fn try_deal(recipe: Recipe, edit rng: Rng) -> Party? {
   omens = shuffled(Omen.all, edit rng)[..recipe.omens]
-  fortune = fortune_for(recipe, omens)
+  fortune = fortune_for(recipe, omens, edit rng)
 
   // Every diner has the omens that the fortune names, and at least three, so that some mislead.
-  common = omens[..if recipe.second_link is none { 3 } else { 4 }]
+  common = omens[..if recipe.has_and { 4 } else { 3 }]
   var weeks = List<Week>()
   for _ in 0..recipe.diners {
     events = padded(common, recipe.events, omens, edit rng)
@@ -109,17 +115,14 @@ fn try_deal(recipe: Recipe, edit rng: Rng) -> Party? {
 }
 
 // The omens are in a random order, so the fortune takes the first few.
-fn fortune_for(recipe: Recipe, omens: [Omen]) -> Fortune {
-  Fortune {
-    first: Prediction {
-      is_never: recipe.is_never,
-      omen: omens[0],
-      timing: Timing { link: recipe.link, omen: omens[1] },
-    },
-    second: recipe.second_link.map(link => {
-      Prediction { omen: omens[2], timing: Timing { link, omen: omens[3] } }
-    }),
-  }
+fn fortune_for(recipe: Recipe, omens: [Omen], edit rng: Rng) -> Fortune {
+  first = forms[rng.below(recipe.forms)].about(omens[0], omens[1])
+  if not recipe.has_and { return Fortune { first } }
+  Fortune { first, second: forms[rng.below(recipe.forms)].about(omens[2], omens[3]) }
+}
+
+fn Form.about(self, omen: Omen, other: Omen) -> Prediction {
+  Prediction { is_never: @is_never, omen, timing: Timing { link: @link, omen: other } }
 }
 
 // Adds random omens to `needed`, until there are `count` events.

@@ -58,3 +58,14 @@ test "a table that the house's fortune doesn't win is refused" {
   expect Party.checked([fits], [fits], fortune) is none
   expect Party.checked([fits], [], fortune) is none
 }
+
+test "a later table can call for any form of fortune" {
+  var seen = Set<Form>()
+  for seed in 0..100 {
+    prediction = dealt(menu[5], seed).house_fortune.first
+    timing = prediction.timing else panic("the house's fortunes are about timing")
+    seen.add(Form { link: timing.link, is_never: prediction.is_never })
+  }
+
+  expect seen.size == 8
+}

@@ -98,13 +98,13 @@ test "a false fortune goes to a diner that it fails, and Tab shows the house's" 
   player.types("find\r")
   expect player.sees("★★★")
   player.waits(3s)
-  expect player.sees("✗ Yuri") and player.sees("✓ June")
-  expect player.sees("Yuri gets the cookie") and player.sees("★★☆")
+  expect player.sees("✗ Gus") and player.sees("✓ Femi")
+  expect player.sees("Gus gets the cookie") and player.sees("★★☆")
 
   player.types("\t")
-  expect player.sees(player.house_fortune()) and player.sees("✓ Yuri")
+  expect player.sees(player.house_fortune()) and player.sees("✓ Gus")
   player.types("\t")
-  expect player.sees("you will find a coin") and player.sees("✗ Yuri")
+  expect player.sees("you will find a coin") and player.sees("✗ Gus")
 }
 
 test "a fortune that fits everyone is called out" {
@@ -125,10 +125,11 @@ test "keys that come just too late don't skip the verdict" {
 
 test "a pause stops the clock, hides the weeks and keeps the slip" {
   var player = Player.new()
+  expect player.sees("Gus")
   player.types("sing{escape}")
   player.waits(2m)
   player.types("x{ctrl_u}")
-  expect player.sees("The cookie will wait") and not player.sees("Yuri")
+  expect player.sees("The cookie will wait") and not player.sees("Gus")
   player.types("\r")
   expect player.sees("90s") and player.sees("you will sing in public")
 }
