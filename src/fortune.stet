@@ -12,7 +12,7 @@ pub data Prediction { is_never: Bool = false, omen: Omen, timing: Timing? = none
 // One prediction, or two that are joined by "and".
 pub data Fortune { first: Prediction, second: Prediction? = none }
 
-// `day` is when the outcome became certain, which is the last day if it took the whole week.
+// `day` is the day whose events settled the outcome, or else the last day.
 pub data Verdict { is_true: Bool, day: Day }
 
 pub fn Fortune.omens(self) -> List<Omen> {
