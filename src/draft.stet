@@ -70,6 +70,8 @@ pub type Draft {
 
 pub fn Draft.new() -> Draft { Draft { owed: words_of(opening) } }
 
+pub spec fn Draft.is_blank(self) -> Bool { @phrases.is_empty() and @letters.is_empty() }
+
 fn words_of(text: Str) -> List<Text> { text.words().map(word => Text(word)) }
 
 // The phrases since the "and", if there is one.

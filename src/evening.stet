@@ -25,7 +25,14 @@ pub type Evening {
   // Each earlier table has had exactly one cookie, and this one has had at most one.
   claim @course < menu.size and @course <= @cookies.size <= @course + 1
 
+// The table has no cookie yet, a blank slip and all of its 90 seconds.
+pub spec fn Evening.is_freshly_laid(self) -> Bool {
+  @cookies.size == @course and @draft.is_blank() and @ticks_left == 900
+}
+
 pub fn Evening.new(seed: Int) -> Evening {
+  claim result.course == 0 and result.is_freshly_laid()
+
   var rng = random.new(seed)
   party = deal(menu[0], edit rng)
   Evening { rng, party }
@@ -37,7 +44,12 @@ pub fn Evening.stars(self) -> Int {
   starting_stars - @cookies.count(cookie => cookie.costs_a_star())
 }
 
-pub fn Evening.seconds_left(self) -> Seconds { @ticks_left.ceil_div(ticks_per_second) }
+pub fn Evening.seconds_left(self) -> Seconds {
+  // A second counts until its last tick is gone.
+  claim 10 * (result - 1) < @ticks_left <= 10 * result
+
+  @ticks_left.ceil_div(ticks_per_second)
+}
 
 // This table's cookie, once it has been served.
 pub fn Evening.served(self) -> Cookie? { @cookies.get(@course) }
@@ -53,6 +65,8 @@ pub fn Evening.serve(edit self) {
       old @cookies
     }
 
+  claim identical(self, Evening { ..old self, cookies: @cookies })
+
   if @served() is none and @draft.fortune() is some(fortune) {
     @cookies.push(bake(fortune, @party, @seconds_left()))
   }
@@ -60,7 +74,22 @@ pub fn Evening.serve(edit self) {
 
 // When time runs out, the cookie goes to the table with whatever is on the slip.
 pub fn Evening.tick(edit self) {
-  claim if (old self).served() is not none or @ticks_left > 0 { @cookies == old @cookies }
+  claim if (old self).served() is not none {
+    identical(self, old self)
+  } else {
+    @ticks_left == max(old @ticks_left - 1, 0)
+  }
+
+  claim @cookies
+    == if (old self).served() is not none or @ticks_left > 0 {
+      old @cookies
+    } else if (old self).draft.fortune() is some(fortune) {
+      old @cookies + [bake(fortune, old @party, 0)]
+    } else {
+      old @cookies + [Cookie.empty]
+    }
+
+  claim identical(self, Evening { ..old self, cookies: @cookies, ticks_left: @ticks_left })
 
   if @served() is not none { return }
   if @ticks_left > 0 { @ticks_left -= 1 }
@@ -72,6 +101,11 @@ pub fn Evening.tick(edit self) {
 
 pub fn Evening.next_table(edit self) {
   claim @cookies == old @cookies
+  claim if (old self).served() is none or (old self).is_over() {
+    identical(self, old self)
+  } else {
+    @course == old @course + 1 and @is_freshly_laid()
+  }
 
   if @served() is none or @is_over() { return }
   @party = deal(menu[@course + 1], edit @rng)

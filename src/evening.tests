@@ -52,6 +52,13 @@ test "a whole fortune is served when time runs out" {
   expect evening.score() == 300 and evening.stars() == 3
 }
 
+test "a typo after a whole fortune makes an empty cookie when time runs out" {
+  var evening = Evening.new(1)
+  evening.draft = typed("{sentence(evening.party.house_fortune)} x")
+  evening.wait(900)
+  expect evening.cookies == [Cookie.empty]
+}
+
 test "a table can't be skipped, or served twice" {
   var evening = Evening.new(1)
   evening.write("lose before")
