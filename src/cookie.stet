@@ -35,8 +35,22 @@ pub spec fn fits_every_diner(fortune: Fortune, party: Party) -> Bool {
   every diner in party.diners { comes_true(fortune, diner.week) }
 }
 
-spec fn boldness(fortune: Fortune, party: Party) -> Int {
+pub spec fn boldness(fortune: Fortune, party: Party) -> Int {
   party.passersby.count(passerby => not comes_true(fortune, passerby.week))
+}
+
+// The points that the rules promise for a cookie with this inside.
+pub spec fn points_due(inside: Fortune?, party: Party, seconds_left: Int) -> Int {
+  fortune = inside else return 0
+  if fits_every_diner(fortune, party) and boldness(fortune, party) > 0 {
+    100 * boldness(fortune, party) + seconds_left
+  } else {
+    0
+  }
+}
+
+pub spec fn stars_lost(inside: Fortune?, party: Party) -> Int {
+  if inside is some(fortune) and fits_every_diner(fortune, party) { 0 } else { 1 }
 }
 
 pub fn bake(fortune: Fortune, party: Party, seconds_left: Seconds) -> Cookie {

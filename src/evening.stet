@@ -1,6 +1,6 @@
 // One game: a row of tables, each with one cookie.
 import random { Rng }
-import ./cookie { Cookie, Seconds, bake, seconds_to_harden }
+import ./cookie { Cookie, Seconds, bake, points_due, seconds_to_harden, stars_lost }
 import ./draft { Draft }
 import ./party { Party, deal, menu }
 
@@ -25,6 +25,24 @@ pub type Evening {
   // Each earlier table has had exactly one cookie, and this one has had at most one.
   claim @course < menu.size and @course <= @cookies.size <= @course + 1
 
+  // No table is laid after the last star has gone.
+  claim @cookies[..@course].count(cookie => cookie.costs_a_star()) < 3
+
+  // This table's cookie was judged by this party, and by the time that's still on the clock.
+  claim if @cookies.get(@course) is some(cookie) {
+    cookie.points() == points_due(cookie.fortune(), @party, @ticks_left.ceil_div(10))
+      and cookie.costs_a_star() == (stars_lost(cookie.fortune(), @party) == 1)
+  }
+
+// The score and the stars that the player came to this table with.
+pub spec fn Evening.earlier_score(self) -> Int {
+  @cookies[..@course].sum(cookie => cookie.points())
+}
+
+pub spec fn Evening.earlier_stars(self) -> Int {
+  3 - @cookies[..@course].count(cookie => cookie.costs_a_star())
+}
+
 // The table has no cookie yet, a blank slip and all of its 90 seconds.
 pub spec fn Evening.is_freshly_laid(self) -> Bool {
   @cookies.size == @course and @draft.is_blank() and @ticks_left == 900
@@ -38,9 +56,24 @@ pub fn Evening.new(seed: Int) -> Evening {
   Evening { rng, party }
 }
 
-pub fn Evening.score(self) -> Int { @cookies.sum(cookie => cookie.points()) }
+pub fn Evening.score(self) -> Int {
+  claim result
+    == @earlier_score()
+      + if @served() is some(cookie) {
+        points_due(cookie.fortune(), @party, @seconds_left())
+      } else {
+        0
+      }
+
+  @cookies.sum(cookie => cookie.points())
+}
 
 pub fn Evening.stars(self) -> Int {
+  claim 0 <= result <= 3
+  claim result
+    == @earlier_stars()
+      - if @served() is some(cookie) { stars_lost(cookie.fortune(), @party) } else { 0 }
+
   starting_stars - @cookies.count(cookie => cookie.costs_a_star())
 }
 
@@ -54,7 +87,11 @@ pub fn Evening.seconds_left(self) -> Seconds {
 // This table's cookie, once it has been served.
 pub fn Evening.served(self) -> Cookie? { @cookies.get(@course) }
 
-pub fn Evening.is_over(self) -> Bool { @stars() <= 0 or @cookies.size == menu.size }
+pub fn Evening.is_over(self) -> Bool {
+  claim result == (@served() is not none and (@stars() == 0 or @course == 7))
+
+  @stars() <= 0 or @cookies.size == menu.size
+}
 
 // Bakes the fortune on the slip, if it's a whole one and this table is still waiting.
 pub fn Evening.serve(edit self) {
@@ -104,7 +141,10 @@ pub fn Evening.next_table(edit self) {
   claim if (old self).served() is none or (old self).is_over() {
     identical(self, old self)
   } else {
-    @course == old @course + 1 and @is_freshly_laid()
+    @course == old @course + 1
+      and @is_freshly_laid()
+      and @earlier_score() == (old self).score()
+      and @earlier_stars() == (old self).stars()
   }
 
   if @served() is none or @is_over() { return }
