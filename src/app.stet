@@ -12,21 +12,48 @@ type RevealTicks = Int where 0 <= it <= ticks_to_reveal
 
 pub type Page = title | table | paused | bill
 
-pub data App {
-  page: Page = :title,
-  seed: Int,
-  evening: Evening,
+pub type App {
+  pub readonly page: Page = :title,
+  pub readonly seed: Int,
+  pub readonly evening: Evening,
   // Enter was the last key, and the slip didn't hold a whole fortune.
-  was_refused: Bool = false,
-  reveal_ticks: RevealTicks = 0,
+  pub readonly was_refused: Bool = false,
+  pub readonly reveal_ticks: RevealTicks = 0,
   // After the reveal, the timelines can show the house's fortune in place of the player's.
-  shows_house: Bool = false,
+  pub readonly shows_house: Bool = false,
   // The best score of this run's earlier evenings.
-  best_before: Int? = none,
-  has_quit: Bool = false,
+  pub readonly best_before: Int? = none,
+  pub readonly has_quit: Bool = false,
 }
+  claim if @reveal_ticks > 0 { @evening.served() is not none }
+  claim if @shows_house { @reveal_ticks == ticks_to_reveal }
+
+  // Until the bill, nothing that the player does can undo a cookie, change who's at a table or win
+  // back time.
+  claim every pub method {
+    if old @page is not :bill { @evening.follows(old @evening) }
+  }
+
+  // Nothing happens at the table while the player can't see it.
+  claim every pub method {
+    if old @page is :title | :paused { identical(@evening, old @evening) }
+  }
+
+  // However a cookie comes to be served, it holds the fortune that was on the slip.
+  claim every pub method {
+    if (old @evening).served() is none and @evening.served() is some(cookie) {
+      cookie.fortune() == (old @evening).draft.fortune()
+    }
+  }
+
+  // No key takes time off the clock.
+  claim every pub method except [tick] {
+    @evening.ticks_left == old @evening.ticks_left or @evening.is_freshly_laid()
+  }
 
 pub fn App.new(seed: Int) -> App { App { seed, evening: Evening.new(seed) } }
+
+spec fn App.is_writing(self) -> Bool { @page is :table and @evening.served() is none }
 
 pub fn App.days_revealed(self) -> Int { @reveal_ticks / ticks_per_day }
 
@@ -36,11 +63,58 @@ pub fn App.tick(edit self) {
   // The cookie only hardens while the table is showing.
   claim if old @page is not :table { identical(self, old self) }
 
+  // It does harden then, and it's served just as the clock runs out.
+  claim if (old self).is_writing() {
+    @evening.ticks_left == max(old @evening.ticks_left - 1, 0)
+      and (@evening.served() is not none) == (@evening.ticks_left == 0)
+      and identical(@evening.draft, old @evening.draft)
+      and identical(self, App { ..old self, evening: @evening })
+  } else if old @page is :table {
+    @reveal_ticks == min(old @reveal_ticks + 1, ticks_to_reveal)
+      and identical(self, App { ..old self, reveal_ticks: @reveal_ticks })
+  }
+
   if @page is not :table { return }
   if @evening.served() is none { @evening.tick() } else if not @is_revealed() { @reveal_ticks += 1 }
 }
 
 pub fn App.press(edit self, key: Key) {
+  // Enter serves a whole fortune, and no other key serves anything.
+  claim if (old self).is_writing() {
+    (@evening.served() is not none)
+      == (key is :enter and (old @evening).draft.fortune() is not none)
+  }
+
+  // A pause or a refusal leaves the slip as it was.
+  claim if key is :escape or @was_refused { identical(@evening, old @evening) }
+
+  // Only Enter leaves a table, and only once its verdict has been shown.
+  claim if old @page is :table {
+    if key is :enter and (old self).is_revealed() {
+      if (old @evening).is_over() {
+        @page is :bill and identical(@evening, old @evening)
+      } else {
+        @page is :table and @evening.course == old @evening.course + 1
+      }
+    } else {
+      @page == (if key is :escape { Page.paused } else { Page.table })
+        and @evening.course == old @evening.course
+        and @reveal_ticks == old @reveal_ticks
+    }
+  }
+
+  // Nothing carries over into another evening.
+  claim if old @page is :bill {
+    if key is :enter {
+      @page is :table and @evening.course == 0 and @evening.is_freshly_laid()
+    } else {
+      @page is :bill and identical(@evening, old @evening)
+    }
+  }
+
+  // Typing can't end the game by accident.
+  claim @has_quit == (old @has_quit or old @page is not :table and key is :char('q' | 'Q'))
+
   @was_refused = false
   match (@page, key) {
     (:table, :escape) => @page = :paused
@@ -55,7 +129,7 @@ pub fn App.press(edit self, key: Key) {
 fn App.start_again(edit self) {
   score = @evening.score()
   best = if @best_before is some(earlier) { max(earlier, score) } else { score }
-  self = App { ..App.new(@seed +% 1), page: :table, best_before: best }
+  self = App { ..App.new(@seed +% 1), page: :table, best_before: best, has_quit: @has_quit }
 }
 
 // Keys do nothing during the reveal, so that a player who's still typing when time runs out

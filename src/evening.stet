@@ -48,6 +48,20 @@ pub spec fn Evening.is_freshly_laid(self) -> Bool {
   @cookies.size == @course and @draft.is_blank() and @ticks_left == 900
 }
 
+// Whether one fair step leads from `earlier` to this. No cookie is taken back, and a table keeps
+// its party until it has had a cookie and the next one is laid.
+pub spec fn Evening.follows(self, earlier: Evening) -> Bool {
+  if @course != earlier.course {
+    @course == earlier.course + 1 and @cookies == earlier.cookies and @is_freshly_laid()
+  } else if earlier.served() is none {
+    @cookies[..@course] == earlier.cookies
+      and identical(@party, earlier.party)
+      and @ticks_left <= earlier.ticks_left
+  } else {
+    identical(self, earlier)
+  }
+}
+
 pub fn Evening.new(seed: Int) -> Evening {
   claim result.course == 0 and result.is_freshly_laid()
 

@@ -2,7 +2,6 @@
 import extra/tui { Frame }
 import ./draft { sentence }
 import ./fortune { Fortune }
-import ./samples { typed }
 
 const backspace = "\x7f"
 const escape = "\x1b"
@@ -34,6 +33,11 @@ fn Player.waits(edit self, time: Duration) {
     @session.advance(100ms)
     _ = @frame()
   }
+}
+
+// This is quicker than `waits`, since it draws nothing.
+fn Player.skips(edit self, time: Duration) {
+  for _ in 0..time.ms() / 100 { @app.tick() }
 }
 
 fn Player.house_fortune(self) -> Text { sentence(@app.evening.party.house_fortune) }
@@ -189,11 +193,13 @@ test "a screen of any size can be drawn, and left" (columns: u8, rows: u8) {
 test "the largest table shows everyone's whole week" (seed: Int) {
   var player = Player.new(seed)
   for _ in 0..7 {
-    player.app.evening.draft = typed(player.house_fortune())
-    player.app.evening.serve()
-    player.app.evening.next_table()
+    for letter in player.house_fortune().chars { player.app.press(:char(letter)) }
+    player.app.press(:enter)
+    player.skips(3s)
+    player.app.press(:enter)
   }
 
+  expect player.sees("Table 8 of 8")
   party = player.app.evening.party
   rows = player.frame().text().lines().map(line => line.replace(" ", ""))
   for person in party.diners + party.passersby {
