@@ -1,7 +1,9 @@
 // The state of the interface, and what each key does to it. There are no ports here.
 import extra/tui { Key }
+import ./cookie { boldness, fits_every_diner, points_due, stars_lost }
 import ./draft { Draft }
 import ./evening { Evening }
+import ./fortune { Fortune }
 import ./week { days_in_week }
 
 // Once a cookie is served, the week plays out at this pace.
@@ -59,6 +61,28 @@ pub fn App.days_revealed(self) -> Int { @reveal_ticks / ticks_per_day }
 
 pub fn App.is_revealed(self) -> Bool { @reveal_ticks == ticks_to_reveal }
 
+pub data Standing { score: Int, stars: Int }
+
+// What the header shows. It mustn't give away a verdict that's still being revealed.
+pub fn App.standing(self) -> Standing {
+  claim if @is_revealed() and @evening.served() is some(cookie) {
+    result.score
+        == @evening.earlier_score()
+          + points_due(cookie.fortune(), @evening.party, @evening.seconds_left())
+      and result.stars == @evening.earlier_stars() - stars_lost(cookie.fortune(), @evening.party)
+  } else {
+    result.score == @evening.earlier_score() and result.stars == @evening.earlier_stars()
+  }
+
+  var score = @evening.score(), stars = @evening.stars()
+  if @evening.served() is some(cookie) and not @is_revealed() {
+    score -= cookie.points()
+    if cookie.costs_a_star() { stars += 1 }
+  }
+
+  Standing { score, stars }
+}
+
 pub fn App.tick(edit self) {
   // The cookie only hardens while the table is showing.
   claim if old @page is not :table { identical(self, old self) }
@@ -94,7 +118,9 @@ pub fn App.press(edit self, key: Key) {
       if (old @evening).is_over() {
         @page is :bill and identical(@evening, old @evening)
       } else {
-        @page is :table and @evening.course == old @evening.course + 1
+        @page is :table
+          and @evening.course == old @evening.course + 1
+          and @standing() == (old self).standing()
       }
     } else {
       @page == (if key is :escape { Page.paused } else { Page.table })
@@ -167,4 +193,28 @@ fn App.write(edit self, key: Key) {
 pub fn App.clear_slip(edit self) {
   @was_refused = false
   if @page is :table and @evening.served() is none { @evening.draft = Draft.new() }
+}
+
+spec fn App.has_judged(self, fortune: Fortune) -> Bool {
+  @is_revealed() and @evening.served() is some(cookie) and cookie.fortune() == fortune
+}
+
+pub proof fn only_a_false_fortune_is_punished(app: App, fortune: Fortune) {
+  require app.has_judged(fortune)
+  claim if fits_every_diner(fortune, app.evening.party) {
+    app.standing().score >= app.evening.earlier_score()
+      and app.standing().stars == app.evening.earlier_stars()
+  } else {
+    app.standing().score == app.evening.earlier_score()
+      and app.standing().stars == app.evening.earlier_stars() - 1
+  }
+}
+
+// Two players come to the same table with the same score, and take any time over their fortunes.
+pub proof fn the_bolder_player_leads(one: App, bold: Fortune, other: App, timid: Fortune) {
+  require identical(one.evening.party, other.evening.party)
+  require one.evening.earlier_score() == other.evening.earlier_score()
+  require one.has_judged(bold), other.has_judged(timid), fits_every_diner(bold, one.evening.party)
+  require boldness(bold, one.evening.party) > boldness(timid, one.evening.party)
+  claim one.standing().score > other.standing().score
 }

@@ -34,18 +34,11 @@ pub fn draw(edit frame: Frame, app: App) {
 pub fn stars(count: Int) -> Text { "★".repeat(count) + "☆".repeat(starting_stars - count) }
 
 fn draw_header(edit frame: Frame, app: App) {
-  var score = app.evening.score(), stars_left = app.evening.stars()
-
-  // The header mustn't give away a verdict that's still being revealed.
-  if app.evening.served() is some(cookie) and not app.is_revealed() {
-    score -= cookie.points()
-    if cookie.costs_a_star() { stars_left += 1 }
-  }
-
+  standing = app.standing()
   frame.put(1, 0, "Fortunes That Come True", palette.gold)
   frame.put(39, 0, "Table {app.evening.course + 1} of {menu.size}", palette.plain)
-  frame.put(58, 0, stars(stars_left), palette.gold)
-  frame.put(68, 0, "Score {"{score}".pad_start(5)}", palette.strong)
+  frame.put(58, 0, stars(standing.stars), palette.gold)
+  frame.put(68, 0, "Score {"{standing.score}".pad_start(5)}", palette.strong)
 }
 
 fn draw_clock(edit frame: Frame, evening: Evening) {
