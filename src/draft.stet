@@ -33,10 +33,17 @@ fn Phrase.fillers(self) -> Str {
 
 pub fn Phrase.in_full(self) -> Text { "{@keyword()} {@fillers()}".trim() }
 
-pub fn sentence(fortune: Fortune) -> Text {
+pub fn sentence(fortune: Fortune) -> Text { spelled(phrases_in(fortune)).join(" ") }
+
+// Every word of these phrases, from the opening on.
+fn spelled(phrases: [Phrase]) -> List<Text> {
+  words_of(opening) + phrases.flat_map(phrase => words_of(phrase.in_full()))
+}
+
+fn phrases_in(fortune: Fortune) -> List<Phrase> {
   var phrases = phrases_of(fortune.first)
   if fortune.second is some(second) { phrases += [:conjunction] + phrases_of(second) }
-  "{opening} {phrases.map(phrase => phrase.in_full()).join(" ")}"
+  phrases
 }
 
 fn phrases_of(prediction: Prediction) -> List<Phrase> {
@@ -44,6 +51,20 @@ fn phrases_of(prediction: Prediction) -> List<Phrase> {
   phrases.push(:omen(prediction.omen))
   if prediction.timing is some(timing) { phrases += [:link(timing.link), :omen(timing.omen)] }
   phrases
+}
+
+fn read_fortune(phrases: [Phrase]) -> Fortune? {
+  claim if result is some(fortune) { phrases_in(fortune) == phrases }
+
+  at = phrases.find(:conjunction) else return Fortune { first: try read_prediction(phrases) }
+  Fortune {
+    first: try read_prediction(phrases[..at]),
+    second: try read_prediction(phrases[at + 1..]),
+  }
+}
+
+pub proof fn every_fortune_reads_back(fortune: Fortune) {
+  claim read_fortune(phrases_in(fortune)) == fortune
 }
 
 fn read_prediction(phrases: [Phrase]) -> Prediction? {
@@ -81,6 +102,14 @@ fn Draft.last_half(self) -> [Phrase] {
 
 // The phrases that may come next.
 pub fn Draft.choices(self) -> List<Phrase> {
+  claim every omen: Omen {
+    result.has(:omen(omen)) == (read_prediction(@last_half()) is none)
+  }
+
+  claim every link: Link {
+    result.has(:link(link)) == (read_prediction(@last_half()) is some(done) and done.timing is none)
+  }
+
   omens = Omen.all.map(omen => Phrase.omen(omen))
   half = @last_half()
   if half.is_empty() { return omens + [:negation] }
@@ -90,6 +119,23 @@ pub fn Draft.choices(self) -> List<Phrase> {
   if prediction.timing is none { choices += Link.all.map(link => Phrase.link(link)) }
   if not @phrases.has(:conjunction) { choices.push(:conjunction) }
   choices
+}
+
+// However much of a fortune has been typed, its next phrase is one of the choices.
+pub proof fn every_fortune_is_offered(draft: Draft, fortune: Fortune, done: Size) {
+  require done < phrases_in(fortune).size, draft.phrases == phrases_in(fortune)[..done]
+  claim draft.choices().has(phrases_in(fortune)[done])
+
+  first = phrases_of(fortune.first)
+  prove not first.has(:conjunction)
+  if done <= first.size {
+    prove draft.phrases == first[..done]
+    prove draft.last_half() == first[..done]
+  } else if fortune.second is some(second) {
+    prove draft.phrases.find(:conjunction) == first.size
+    prove draft.last_half() == phrases_of(second)[..done - first.size - 1]
+    prove phrases_in(fortune)[done] == phrases_of(second)[done - first.size - 1]
+  }
 }
 
 // A filler comes before a keyword, so that the "a" of "meet a stranger" isn't taken for "after".
@@ -129,14 +175,21 @@ pub fn Draft.erase(edit self) {
 pub data Slip { written: Text, suggested: Text }
 
 pub fn Draft.slip(self) -> Slip {
+  // The slip spells out the fortune that would be served, with perhaps a space before the cursor.
+  claim if @fortune() is some(fortune) {
+    result.written + result.suggested == sentence(fortune)
+      or result.written + result.suggested == sentence(fortune) + " "
+  }
+
   ended = @with_word_ended()
-  words = words_of(opening) + ended.phrases.flat_map(phrase => words_of(phrase.in_full()))
+  words = spelled(ended.phrases)
   whole = words.join(" ")
   var done = words[..words.size - ended.owed.size].join(" ")
   if @guess() is none {
     if not done.is_empty() { done.add(" ") }
     if @has_typo() { return Slip { written: done + @letters, suggested: "" } }
-    return Slip { written: done, suggested: ended.owed.join(" ") }
+    if ended.owed.is_empty() { return Slip { written: whole + " ", suggested: "" } }
+    return Slip { written: whole[..done.size], suggested: whole[done.size..] }
   }
 
   word = words[words.size - ended.owed.size - 1]
@@ -153,12 +206,7 @@ fn Draft.with_word_ended(self) -> Draft {
 // The fortune on the slip, with its suggested words, or none if that isn't a whole fortune.
 pub fn Draft.fortune(self) -> Fortune? {
   if @has_typo() { return none }
-  phrases = @with_word_ended().phrases
-  at = phrases.find(:conjunction) else return Fortune { first: try read_prediction(phrases) }
-  Fortune {
-    first: try read_prediction(phrases[..at]),
-    second: try read_prediction(phrases[at + 1..]),
-  }
+  read_fortune(@with_word_ended().phrases)
 }
 
 // The omens on the slip.
