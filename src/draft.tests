@@ -1,4 +1,4 @@
-import ./samples { typed, will, will_never }
+import ./samples { every_prediction, read_aloud, typed, will, will_never }
 
 // The slip, with a bar for the cursor.
 fn slip_after(keys: Str) -> Text {
@@ -60,24 +60,15 @@ test "the choices follow the grammar, which allows one and" {
 }
 
 test "every prediction can be typed, alone or on either side of an and" {
-  var timings: List<Timing?> = [none]
-  for link in Link.all {
-    for omen in Omen.all { timings.push(Timing { link, omen }) }
-  }
-
   other = Prediction { omen: :meet }
-  for timing in timings {
-    for omen in Omen.all {
-      for is_never in [false, true] {
-        prediction = Prediction { is_never, omen, timing }
-        for fortune in [
-          Fortune { first: prediction },
-          Fortune { first: prediction, second: other },
-          Fortune { first: other, second: prediction },
-        ] {
-          expect typed(sentence(fortune)).fortune() == fortune
-        }
-      }
+  for prediction in every_prediction() {
+    for fortune in [
+      Fortune { first: prediction },
+      Fortune { first: prediction, second: other },
+      Fortune { first: other, second: prediction },
+    ] {
+      expect typed(sentence(fortune)).fortune() == fortune
+      expect read_aloud(sentence(fortune)) == fortune
     }
   }
 }
@@ -86,14 +77,68 @@ test "any fortune reads back from its sentence" (fortune: Fortune) {
   expect typed(sentence(fortune)).fortune() == fortune
 }
 
+// This holds both ways: a slip that reads as a whole fortune is never refused.
+fn expect_slip_is_judged(draft: Draft) {
+  slip = draft.slip()
+  shown = (slip.written + slip.suggested).trim()
+  expect draft.fortune() == read_aloud(shown)
+  expect slip.written.ends_with(draft.letters)
+  if draft.fortune() is some(fortune) { expect sentence(fortune) == shown }
+}
+
 test "whatever is typed, the fortune is the one on the slip" (picks: List<u8>) {
-  pieces = ["l ", "m", "s", "b ", "u ", "w", "a", "an ", "n ", "y", "x", " ", " ", "<", "<"]
+  pieces = [
+    "l ", "m", "f ", "s", "h", "r ", "k", "b ", "u ", "w", "a", "af ", "an ", "n ", "y", "x", " ",
+    " ", "<", "<",
+  ]
   var keys = ""
   for pick in picks.first_items(60) {
     keys.add(pieces[pick % pieces.size])
-    draft = typed(keys)
-    slip = draft.slip()
-    shown = (slip.written + slip.suggested).trim()
-    if draft.fortune() is some(fortune) { expect sentence(fortune) == shown }
+    expect_slip_is_judged(typed(keys))
   }
+}
+
+// Random keys seldom get far into a fortune, so these try every key at every point of four that
+// have all the words between them.
+test "after any key at any point, the fortune is the one on the slip" {
+  keys = each(
+    "you will never lose something before you meet a stranger and you will find a coin ",
+    "you will sing in public and you will never hear a secret after you ride a train ",
+    "you will kiss someone when you burn the rice ",
+    "f u h an n r b k ",
+  )
+  for size in 0..=keys.size {
+    for key in "abcdefghijklmnopqrstuvwxyz <".chars {
+      var draft = typed("{keys[..size]}{key}")
+      expect_slip_is_judged(draft)
+
+      // Space only confirms what was suggested.
+      suggested = draft.fortune()
+      draft.end_word()
+      expect_slip_is_judged(draft)
+      expect draft.fortune() == suggested
+    }
+  }
+}
+
+test "each omen can be typed by its initial" {
+  (key, omen) = each(
+    ("l", Omen.lose),
+    ("m", Omen.meet),
+    ("f", Omen.find),
+    ("s", Omen.sing),
+    ("h", Omen.hear),
+    ("r", Omen.ride),
+    ("k", Omen.kiss),
+    ("b", Omen.burn),
+  )
+  expect typed("{key} w {key}").fortune() == will(omen, :when, omen)
+}
+
+test "where no filler fits, a is after" {
+  expect typed(each("s a k", "sing in public a k")).fortune() == will(:sing, :after, :kiss)
+}
+
+test "a word's letters past the twelfth are ignored" {
+  expect slip_after("xbcdefghijklmnop") == "xbcdefghijkl|"
 }

@@ -34,3 +34,59 @@ pub fn typed(keys: Str) -> Draft {
 
   draft
 }
+
+const omen_words: [(Str, Omen); 8] = [
+  ("lose something", :lose),
+  ("meet a stranger", :meet),
+  ("find a coin", :find),
+  ("sing in public", :sing),
+  ("hear a secret", :hear),
+  ("ride a train", :ride),
+  ("kiss someone", :kiss),
+  ("burn the rice", :burn),
+]
+
+const link_words: [(Str, Link); 4] = [
+  (" before you ", :before),
+  (" after you ", :after),
+  (" when you ", :when),
+  (" until you ", :until),
+]
+
+// Reads a whole sentence as a player would. This checks the draft, so it shares no code with it.
+pub fn read_aloud(sentence: Str) -> Fortune? {
+  (first, second) = (try sentence.trim().strip_prefix("you will ")).cut_text(" and you will ")
+  rest = second else return Fortune { first: try read_half(first) }
+  Fortune { first: try read_half(first), second: try read_half(rest) }
+}
+
+fn read_half(words: Str) -> Prediction? {
+  is_never = words.starts_with("never ")
+  rest = words.trim_prefix("never ")
+  for (joint, link) in link_words {
+    if rest.cut_text(joint) is (one, some(other)) {
+      timing = Timing { link, omen: try read_omen(other) }
+      return Prediction { is_never, omen: try read_omen(one), timing }
+    }
+  }
+
+  Prediction { is_never, omen: try read_omen(rest) }
+}
+
+fn read_omen(words: Str) -> Omen? { (try omen_words.first_where(pair => pair.0 == words)).1 }
+
+pub fn every_prediction() -> List<Prediction> {
+  var timings: List<Timing?> = [none]
+  for link in Link.all {
+    for omen in Omen.all { timings.push(Timing { link, omen }) }
+  }
+
+  var predictions = List<Prediction>()
+  for timing in timings {
+    for omen in Omen.all {
+      for is_never in [false, true] { predictions.push(Prediction { is_never, omen, timing }) }
+    }
+  }
+
+  predictions
+}
