@@ -1,6 +1,74 @@
 // Judges as someone would who can only read the screen. This checks the game's own judging, so it
 // mustn't call that.
+import ./samples { week_of }
 import ./week { Omen, Week }
+
+// A timeline. `mark` is ✓, ✗ or empty.
+pub data Row { mark: Text, name: Text, week: Week }
+
+// What can be read off the table's page.
+pub data Sight {
+  score: Int,
+  stars: Int,
+  seconds: Int,
+  diners: List<Row>,
+  passersby: List<Row>,
+  slip: Text,
+  conditions: List<Text>,
+}
+
+pub fn look_at(screen: Str) -> Sight {
+  lines = screen.lines()
+  Sight {
+    score: last_number(lines[0]),
+    stars: lines[0].count("★"),
+    seconds: last_number(lines[1].trim().trim_suffix("s")),
+    diners: rows_under("Diners", lines),
+    passersby: rows_under("Passersby", lines),
+    slip: lines[16..18].join(" ").replace("│", "").words().list().join(" "),
+    conditions: lines.filter_map(line => {
+      Text(try (line.trim().strip_prefix("True if ") else line.trim().strip_prefix("and if ")))
+    }),
+  }
+}
+
+pub fn last_number(line: Str) -> Int {
+  line.words().last()?.to_int() else panic("no number ends: {line}")
+}
+
+fn rows_under(title: Str, lines: [Str]) -> List<Row> {
+  heading = "{title} Mon Tue Wed Thu Fri Sat Sun"
+  top = lines.find_where(line => line.words().list().join(" ") == heading) else panic("no {title}")
+  var rows = List<Row>()
+  for line in lines[top + 1..] {
+    bare = line.replace("─", " ").replace("━", " ").replace("╍", " ")
+    cells = bare.split_text("│").list()
+    if cells.size != 9 { break }
+    week = week_of(cells[1..8].join(","))
+    rows.push(match cells[0].words().list() {
+      [name] => Row { mark: "", name, week }
+      [mark, name] => Row { mark, name, week }
+      else => panic("no name in: {line}")
+    })
+  }
+
+  rows
+}
+
+pub fn Sight.comes_true_for(self, row: Row) -> Bool {
+  @conditions.all(condition => is_met(condition, row.week))
+}
+
+pub fn Sight.mark_due(self, row: Row) -> Str {
+  if @conditions.is_empty() { "" } else if @comes_true_for(row) { "✓" } else { "✗" }
+}
+
+// What README.md promises for serving this slip, or none if that costs a star.
+pub fn Sight.reward(self, seconds_left: Int) -> Int? {
+  if @conditions.is_empty() or not @diners.all(row => @comes_true_for(row)) { return none }
+  missed = @passersby.count(row => not @comes_true_for(row))
+  if missed == 0 { 0 } else { 100 * missed + seconds_left }
+}
 
 // Takes what follows "True if" at its word.
 pub fn is_met(condition: Str, week: Week) -> Bool {

@@ -2,6 +2,9 @@
 import extra/tui { Frame }
 import ./draft { sentence }
 import ./fortune { Fortune }
+import ./onlooker { Sight, last_number, look_at }
+import ./party { Person }
+import ./samples { every_prediction, read_aloud, will, will_never }
 
 const backspace = "\x7f"
 const escape = "\x1b"
@@ -35,7 +38,11 @@ fn Player.waits(edit self, time: Duration) {
   }
 }
 
-// This is quicker than `waits`, since it draws nothing.
+// These two are quicker than `types` and `waits`, since they draw nothing.
+fn Player.jots(edit self, letters: Str) {
+  for letter in letters.chars { @app.press(:char(letter)) }
+}
+
 fn Player.skips(edit self, time: Duration) {
   for _ in 0..time.ms() / 100 { @app.tick() }
 }
@@ -193,7 +200,7 @@ test "a screen of any size can be drawn, and left" (columns: u8, rows: u8) {
 test "the largest table shows everyone's whole week" (seed: Int) {
   var player = Player.new(seed)
   for _ in 0..7 {
-    for letter in player.house_fortune().chars { player.app.press(:char(letter)) }
+    player.jots(player.house_fortune())
     player.app.press(:enter)
     player.skips(3s)
     player.app.press(:enter)
@@ -227,4 +234,114 @@ test "either code for Backspace erases" {
   var player = Player.new()
   player.types("sx{each(backspace, "\x08")}")
   expect player.sees("you will sing in public")
+}
+
+// Reads the table's page, which has to show just the party that's judged, each in the right group.
+fn Player.looks(edit self) -> Sight {
+  sight = look_at(@frame().text())
+  party = @app.evening.party
+  expect sight.diners.map(row => Person { name: row.name, week: row.week }) == party.diners
+  expect sight.passersby.map(row => Person { name: row.name, week: row.week }) == party.passersby
+  sight
+}
+
+// A fortune that's drawn blindly is seldom true, so `safe` picks one of those that fit the diners.
+type Aim = safe(u8) | house | blind(Fortune) | unfinished
+type Delay = Int where 0 <= it < 900
+data Turn { aim: Aim, ticks: Delay = 0, presses_enter: Bool = true }
+
+fn Player.words_for(self, aim: Aim) -> Text {
+  match aim {
+    :safe(pick) => {
+      safe = every_prediction().filter(prediction => {
+        @app.evening.party.diners.all(diner => prediction.judge(diner.week).is_true)
+      })
+
+      sentence(Fortune { first: safe[pick % safe.size] })
+    }
+    :house => @house_fortune()
+    :blind(fortune) => sentence(fortune)
+    :unfinished => "you will hear a secret until you"
+  }
+}
+
+// Plays a table, and expects the verdict that the screen let the player work out beforehand.
+// Returns the points, or none if a star was lost.
+fn Player.plays(edit self, turn: Turn) -> Int? {
+  words = @words_for(turn.aim)
+  @skips(100ms * turn.ticks)
+  @jots(words)
+  before = @looks()
+  expect before.slip == words and before.seconds == 90 - turn.ticks / 10
+  expect before.conditions.is_empty() == (turn.aim is :unfinished)
+
+  if turn.presses_enter { @types("\r") }
+  seconds_left = if turn.presses_enter and turn.aim is not :unfinished { before.seconds } else { 0 }
+  if seconds_left == 0 { @skips(90s - 100ms * turn.ticks) }
+  @skips(2s)
+  during = @looks()
+  expect (during.score, during.stars) == (before.score, before.stars)
+
+  @skips(100ms)
+  after = @looks()
+  reward = before.reward(seconds_left)
+  expect after.seconds == seconds_left and after.conditions == before.conditions
+  expect after.slip == if turn.aim is :unfinished { "" } else { words }
+  expect after.score == before.score + (reward else 0)
+  expect after.stars == before.stars - if reward is none { 1 } else { 0 }
+  expect (after.diners + after.passersby).all(row => row.mark == before.mark_due(row))
+
+  @types("\t")
+  house = @looks()
+  expect read_aloud(house.slip) == @app.evening.party.house_fortune
+  expect house.reward(0) == 100 * house.passersby.size
+  expect (house.score, house.stars) == (after.score, after.stars)
+  @types("\r")
+  reward
+}
+
+fn Player.plays_evening(edit self, turns: [Turn; 8]) {
+  var rewards = List<Int?>(), score = 0, stars = 3
+  for turn in turns {
+    sight = @looks()
+    expect (sight.score, sight.stars, sight.seconds) == (score, stars, 90)
+      and sight.slip == "you will"
+    reward = @plays(turn)
+    rewards.push(reward)
+    if reward is some(points) { score += points } else { stars -= 1 }
+    if stars == 0 { break }
+  }
+
+  bill = @frame().text()
+  lines = bill.lines()
+  for at, reward in rewards {
+    expect last_number(lines[8 + at]) == (reward else 0)
+    expect lines[8 + at].contains(if reward is none { "✗" } else { "✓" })
+  }
+
+  total = lines.first_where(line => line.contains("Total")) else panic("there's no bill")
+  expect last_number(total) == score and total.count("★") == stars
+}
+
+test "every verdict, and the bill, can be worked out from the screen" (
+  seed: Int,
+  turns: [Turn; 8],
+) {
+  var player = Player.new(seed)
+  player.plays_evening(turns)
+}
+
+test "an evening with every kind of cookie goes as the screen says" {
+  var player = Player.new()
+  player.plays_evening([
+    Turn { aim: :safe(0), ticks: 899 },
+    Turn { aim: :unfinished },
+    Turn { aim: :house, presses_enter: false },
+    Turn { aim: :safe(1), ticks: 9 },
+    Turn { aim: :blind(will(:sing, :until, :sing)), presses_enter: false },
+    Turn { aim: :blind(will_never(:sing, :until, :sing)) },
+    Turn { aim: :safe(2), presses_enter: false },
+    Turn { aim: :house, ticks: 10 },
+  ])
+  expect player.sees("(an empty cookie)") and player.sees("★☆☆")
 }
