@@ -145,6 +145,23 @@ test "a pause stops the clock, hides the weeks and keeps the slip" {
   expect player.sees("90s") and player.sees("you will sing in public")
 }
 
+test "time in which the program didn't run costs one tick, and isn't caught up" {
+  var player = Player.new()
+  player.waits(10s)
+  player.session.advance(1h)
+  expect player.sees("80s") and player.app.evening.ticks_left == 799
+  player.waits(1s)
+  expect player.app.evening.ticks_left == 789
+}
+
+test "the clock doesn't start until the title page is left" {
+  var player = Player { app: App.new(1), session: ui.Session.new((80, 24)) }
+  player.waits(2s)
+  expect not player.sees("Gus")
+  player.types("\r")
+  expect player.sees("90s") and player.sees("Gus")
+}
+
 test "q is a letter at the table, and quits from the pause" {
   var player = Player.new()
   player.types("q")
