@@ -129,10 +129,13 @@ pub fn App.press(edit self, key: Key) {
     }
   }
 
-  // Nothing carries over into another evening.
+  // Only the best score carries over into another evening.
   claim if old @page is :bill {
     if key is :enter {
-      @page is :table and @evening.course == 0 and @evening.is_freshly_laid()
+      @page is :table
+        and @evening.course == 0
+        and @evening.is_freshly_laid()
+        and @best_before == max((old @best_before) else 0, (old @evening).score())
     } else {
       @page is :bill and identical(@evening, old @evening)
     }

@@ -36,3 +36,16 @@ test "it says so if there's no terminal" {
   Terminal.attached = false
   expect main() == 1 and Log.lines.any(line => line.contains("can't use the terminal"))
 }
+
+test "the seed chooses the table" {
+  run_as_written()
+  Stdin.after(1s, "\r")
+  Stdin.after(2s, "\x1bq")
+  party = App.new(1).evening.party
+  expect main() == 0
+  expect (party.diners + party.passersby).all(person => Stdout.out.contains(person.name))
+}
+
+test "a wrong option exits with 2" with Env = FakeEnv { vars: Map(), arguments: ["--seed", "x"] } {
+  expect main() == 2 and not Terminal.has_set_mode
+}

@@ -118,6 +118,13 @@ test "a false fortune goes to a diner that it fails, and Tab shows the house's" 
   expect player.sees("you will find a coin") and player.sees("✗ Gus")
 }
 
+test "a fortune that misses only some passersby is paid for those" {
+  var player = Player.new()
+  player.types("lose\r")
+  player.waits(3s)
+  expect player.sees("It comes true! False for 1 of 3 passersby: 1 × 100 + 90 for time = 190")
+}
+
 test "a fortune that fits everyone is called out" {
   var player = Player.new()
   player.types("burn\r")
@@ -244,6 +251,47 @@ test "no keys upset the score or the stars" (seed: Int, picks: List<u8>) {
 
     evening = player.app.evening
     expect 0 <= evening.stars() <= 3 and 0 <= evening.score() <= 590 * evening.cookies.size
+  }
+}
+
+test "other characters, and pasted text, are ignored" {
+  var player = Player.new()
+  player.types("si")
+  before = player.frame().text()
+  player.types(each("1", ",", "é", "\x1b[A", "\x1b[3~", "\x1b[200~ng b k\r\x1b[201~"))
+  expect player.frame().text() == before
+}
+
+test "while the week plays out, Esc pauses it and other keys do nothing" {
+  var player = Player.new()
+  player.types("find\r")
+  player.waits(1s)
+  before = player.frame().text()
+  player.types(each("x", "q", " ", "\t", "\r", backspace, ctrl_u))
+  expect player.frame().text() == before and not player.session.has_quit()
+
+  player.types(escape)
+  player.waits(2s)
+  expect player.sees("The cookie will wait")
+  player.types(escape)
+  expect player.frame().text() == before
+}
+
+test "each evening uses the next seed, and the bill remembers the best" {
+  var seed = each(1, Int.max_value())
+  var player = Player.new(seed)
+  for (tables_won, best) in [(1, ""), (0, "390"), (2, "390"), (0, "780")] {
+    expect player.app.evening.party == App.new(seed).evening.party
+    for course in 0..tables_won + 3 {
+      player.jots(if course < tables_won { player.house_fortune() } else { "s u s" })
+      player.types("\r")
+      player.skips(3s)
+      player.types("\r")
+    }
+
+    expect player.sees("Total") and player.sees("Previous best   {best}") == not best.is_empty()
+    player.types("\r")
+    seed = seed +% 1
   }
 }
 
