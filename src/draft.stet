@@ -129,12 +129,9 @@ pub proof fn every_fortune_is_offered(draft: Draft, fortune: Fortune, done: Size
   first = phrases_of(fortune.first)
   prove not first.has(:conjunction)
   if done <= first.size {
-    prove draft.phrases == first[..done]
     prove draft.last_half() == first[..done]
   } else if fortune.second is some(second) {
     prove draft.phrases.find(:conjunction) == first.size
-    prove draft.last_half() == phrases_of(second)[..done - first.size - 1]
-    prove phrases_in(fortune)[done] == phrases_of(second)[done - first.size - 1]
   }
 }
 
