@@ -16,6 +16,16 @@ test "a day has room for two events" {
     == "   Quinn │  lose   │         │meet sing│         │         │         │kiss burn│"
 }
 
+test "each day's name is over its own events" {
+  var frame = Frame.new((80, 2))
+  draw_heading(edit frame, 0, "Diners")
+  draw(edit frame, 1, Person { name: "Bo", week: week_of("lose, , , , , , burn") }, [], none)
+  expect frame.text().lines().map(line => Text(line.trim_end())) == [
+    " Diners      Mon       Tue       Wed       Thu       Fri       Sat       Sun",
+    "   Bo    │  lose   │         │         │         │         │         │  burn   │",
+  ]
+}
+
 test "a verdict marks the name, and colors the line from its day on" {
   week = week_of("lose, , , , , meet")
   fulfilled = drawn(week, [], Reading { fortune: will(:lose, :before, :meet), days: 7 })

@@ -169,6 +169,14 @@ test "the clock doesn't start until the title page is left" {
   expect player.sees("90s") and player.sees("Gus")
 }
 
+test "the rules say what each word of timing means" {
+  var player = Player.new()
+  player.types(escape)
+  expect player.sees("before   on an earlier day: the same day doesn't count")
+  expect player.sees("after    on a later day") and player.sees("when     on the same day")
+  expect player.sees("until    every day from Monday, up to the first time")
+}
+
 test "q is a letter at the table, and quits from the pause" {
   var player = Player.new()
   player.types("q")
@@ -360,6 +368,7 @@ fn Player.plays(edit self, turn: Turn) -> Int? {
   house = @looks()
   expect read_aloud(house.slip) == @app.evening.party.house_fortune
   expect house.reward(0) == 100 * house.passersby.size
+  expect (house.diners + house.passersby).all(row => row.mark == house.mark_due(row))
   expect (house.score, house.stars) == (after.score, after.stars)
   @types("\r")
   reward
