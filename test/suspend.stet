@@ -16,6 +16,7 @@ fn main() {
   start = Clock.monotonic()
   seat.press("\rs")
   seat.wait_for("you will sing in public")
+  seat.wait_until("the clock running", screen => seconds_left(screen) is some(left) and left < 90)
   seat.press("\x1a")
   seat.wait_for("back at the shell")
   if seat.text().contains("Diners") { panic("the weeks can be studied while the clock is stopped") }
