@@ -28,6 +28,7 @@ pub type App {
   pub readonly has_quit: Bool = false,
 }
   claim if @reveal_ticks > 0 { @evening.served() is not none }
+  claim if @page is :bill { @evening.is_over() }
   claim if @shows_house { @reveal_ticks == ticks_to_reveal }
 
   // Until the bill, nothing that the player does can undo a cookie, change who's at a table or win
