@@ -31,7 +31,7 @@
   the twelfth are ignored.
 - Keys other than Esc do nothing during the two seconds in which a week plays out.
 - The clock stops during a pause, while the window is under 80 by 24, and while the program is
-  suspended.
+  suspended. Resuming it can cost one tick, a tenth of a second.
 - Every table has a fortune of one omen that misses one passerby, and none that misses more.
 - Another evening uses the next seed. The best score lasts until the program ends, and nothing is
   saved.
