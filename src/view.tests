@@ -70,6 +70,14 @@ test "any fortune fits on the slip, and so does its meaning" (fortune: Fortune) 
   expect lines[19..21].all(line => line.trim_end().size < 80)
 }
 
+test "the next words follow the slip, even before Space has finished its last word" {
+  var player = Player.new()
+  player.types("lose")
+  expect player.sees("Next word:  before  after  when  until  and")
+  player.types(" b m")
+  expect player.sees("Next word:  and")
+}
+
 test "a typo or an unfinished fortune isn't served" {
   var player = Player.new()
   player.types("love\r")
