@@ -121,9 +121,10 @@ pub fn Draft.choices(self) -> List<Phrase> {
   choices
 }
 
-// However much of a fortune has been typed, its next phrase is one of the choices.
+// However much of a fortune is on the slip, its next phrase is one of the choices.
 pub proof fn every_fortune_is_offered(draft: Draft, fortune: Fortune, done: Size) {
-  require done < phrases_in(fortune).size, draft.phrases == phrases_in(fortune)[..done]
+  require done < phrases_in(fortune).size
+  require draft.with_word_ended().phrases == phrases_in(fortune)[..done]
   claim draft.choices().has(phrases_in(fortune)[done])
 
   first = phrases_of(fortune.first)

@@ -1,4 +1,4 @@
-import ./samples { every_prediction, read_aloud, typed, will, will_never }
+import ./samples { every_prediction, keys_with_every_word, read_aloud, typed, will, will_never }
 
 // The slip, with a bar for the cursor.
 fn slip_after(keys: Str) -> Text {
@@ -98,15 +98,8 @@ test "whatever is typed, the fortune is the one on the slip" (picks: List<u8>) {
   }
 }
 
-// Random keys seldom get far into a fortune, so these try every key at every point of four that
-// have all the words between them.
 test "after any key at any point, the fortune is the one on the slip" {
-  keys = each(
-    "you will never lose something before you meet a stranger and you will find a coin ",
-    "you will sing in public and you will never hear a secret after you ride a train ",
-    "you will kiss someone when you burn the rice ",
-    "f u h an n r b k ",
-  )
+  keys = each(keys_with_every_word)
   for size in 0..=keys.size {
     for key in "abcdefghijklmnopqrstuvwxyz <".chars {
       var draft = typed("{keys[..size]}{key}")

@@ -35,6 +35,14 @@ pub fn typed(keys: Str) -> Draft {
   draft
 }
 
+// Random keys seldom get far into a fortune, so tests stop at every point of these.
+pub const keys_with_every_word: [Str; 4] = [
+  "you will never lose something before you meet a stranger and you will find a coin ",
+  "you will sing in public and you will never hear a secret after you ride a train ",
+  "you will kiss someone when you burn the rice ",
+  "f u h an n r b k ",
+]
+
 const omen_words: [(Str, Omen); 8] = [
   ("lose something", :lose),
   ("meet a stranger", :meet),

@@ -4,7 +4,7 @@ import ./draft { sentence }
 import ./fortune { Fortune }
 import ./onlooker { Sight, last_number, look_at }
 import ./party { Person }
-import ./samples { every_prediction, read_aloud, will, will_never }
+import ./samples { every_prediction, keys_with_every_word, read_aloud, typed, will, will_never }
 
 const backspace = "\x7f"
 const escape = "\x1b"
@@ -76,6 +76,20 @@ test "the next words follow the slip, even before Space has finished its last wo
   expect player.sees("Next word:  before  after  when  until  and")
   player.types(" b m")
   expect player.sees("Next word:  and")
+}
+
+test "at every point of a fortune, the next words are just those that the slip would take" {
+  keys = each(keys_with_every_word)
+  keywords = "lose meet find sing hear ride kiss burn never before after when until and"
+  var player = Player.new()
+  for size in 1..=keys.size {
+    player.jots(keys[size - 1..size])
+    (_, some(advice)) = player.frame().text().cut_text("Next word:") else panic("there's no advice")
+    offered = advice.lines()[0].words().list()
+    for word in keywords.words() {
+      expect offered.has(word) == not typed("{keys[..size]} {word}").has_typo()
+    }
+  }
 }
 
 test "a typo or an unfinished fortune isn't served" {
