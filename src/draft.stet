@@ -96,30 +96,34 @@ pub spec fn Draft.is_blank(self) -> Bool { @phrases.is_empty() and @letters.is_e
 fn words_of(text: Str) -> List<Text> { text.words().map(word => Text(word)) }
 
 // The phrases since the "and", if there is one.
-fn Draft.last_half(self) -> [Phrase] {
-  if @phrases.find(:conjunction) is some(at) { @phrases[at + 1..] } else { @phrases }
+fn last_half(phrases: [Phrase]) -> [Phrase] {
+  if phrases.find(:conjunction) is some(at) { phrases[at + 1..] } else { phrases }
 }
 
-// The phrases that may come next.
-pub fn Draft.choices(self) -> List<Phrase> {
+// The phrases that may come after these.
+fn followers(phrases: [Phrase]) -> List<Phrase> {
   claim every omen: Omen {
-    result.has(:omen(omen)) == (read_prediction(@last_half()) is none)
+    result.has(:omen(omen)) == (read_prediction(last_half(phrases)) is none)
   }
 
   claim every link: Link {
-    result.has(:link(link)) == (read_prediction(@last_half()) is some(done) and done.timing is none)
+    result.has(:link(link))
+      == (read_prediction(last_half(phrases)) is some(done) and done.timing is none)
   }
 
   omens = Omen.all.map(omen => Phrase.omen(omen))
-  half = @last_half()
+  half = last_half(phrases)
   if half.is_empty() { return omens + [:negation] }
   prediction = read_prediction(half) else return omens
 
-  var choices = List<Phrase>()
-  if prediction.timing is none { choices += Link.all.map(link => Phrase.link(link)) }
-  if not @phrases.has(:conjunction) { choices.push(:conjunction) }
-  choices
+  var next = List<Phrase>()
+  if prediction.timing is none { next += Link.all.map(link => Phrase.link(link)) }
+  if not phrases.has(:conjunction) { next.push(:conjunction) }
+  next
 }
+
+// The phrases that may come after those on the slip, which include the one that's being typed.
+pub fn Draft.choices(self) -> List<Phrase> { followers(@with_word_ended().phrases) }
 
 // However much of a fortune is on the slip, its next phrase is one of the choices.
 pub proof fn every_fortune_is_offered(draft: Draft, fortune: Fortune, done: Size) {
@@ -127,12 +131,13 @@ pub proof fn every_fortune_is_offered(draft: Draft, fortune: Fortune, done: Size
   require draft.with_word_ended().phrases == phrases_in(fortune)[..done]
   claim draft.choices().has(phrases_in(fortune)[done])
 
+  shown = draft.with_word_ended().phrases
   first = phrases_of(fortune.first)
   prove not first.has(:conjunction)
   if done <= first.size {
-    prove draft.last_half() == first[..done]
+    prove last_half(shown) == first[..done]
   } else if fortune.second is some(second) {
-    prove draft.phrases.find(:conjunction) == first.size
+    prove shown.find(:conjunction) == first.size
   }
 }
 
@@ -140,7 +145,7 @@ pub proof fn every_fortune_is_offered(draft: Draft, fortune: Fortune, done: Size
 fn Draft.guess(self) -> Guess? {
   if @letters.is_empty() { return none }
   if @owed.first_where(word => word.starts_with(@letters)) is some(word) { return :filler(word) }
-  :keyword(try @choices().first_where(phrase => phrase.keyword().starts_with(@letters)))
+  :keyword(try followers(@phrases).first_where(phrase => phrase.keyword().starts_with(@letters)))
 }
 
 pub fn Draft.has_typo(self) -> Bool { not @letters.is_empty() and @guess() is none }
