@@ -4,7 +4,9 @@ import ./draft { sentence }
 import ./fortune { Fortune }
 import ./onlooker { Sight, last_number, look_at }
 import ./party { Person }
-import ./samples { every_prediction, keys_with_every_word, read_aloud, typed, will, will_never }
+import ./samples {
+  every_prediction, keys_with_every_word, read_aloud, typed, week_of, will, will_never,
+}
 
 const backspace = "\x7f"
 const escape = "\x1b"
@@ -197,6 +199,13 @@ test "the rules say what each word of timing means" {
   expect player.sees("before   on an earlier day: the same day doesn't count")
   expect player.sees("after    on a later day") and player.sees("when     on the same day")
   expect player.sees("until    every day from Monday, up to the first time")
+}
+
+test "the rules warn that until is false of what happens on Monday" {
+  expect not will(:sing, :until, :kiss).fits(week_of("sing kiss"))
+  var player = Player.new()
+  player.types(escape)
+  expect player.sees("can't be on Monday")
 }
 
 test "q is a letter at the table, and quits from the pause" {
