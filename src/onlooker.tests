@@ -99,6 +99,19 @@ pub fn is_met(condition: Str, week: Week) -> Bool {
   }
 }
 
+// Takes a line of the rules page at its word, for the fortune that puts its link between a and b.
+pub fn follows_rule(rule: Str, a: Str, b: Str, week: Week) -> Bool {
+  end = days_before_first(b, week)
+  is_daily = days_of(a, week).count(day => day < end) == end
+  match rule {
+    "on an earlier day: the same day doesn't count" => gaps(a, b, week).any(gap => gap > 0)
+    "on a later day" => gaps(a, b, week).any(gap => gap < 0)
+    "on the same day" => gaps(a, b, week).has(0)
+    "every day from Monday, up to the first time that it happens" => is_daily
+    else => panic("can't make sense of: {rule}")
+  }
+}
+
 fn days_of(verb: Str, week: Week) -> List<Int> {
   omen = Omen.from_name(verb) else panic("no such omen: {verb}")
   [0, 1, 2, 3, 4, 5, 6].filter(day => week.days[day].has(omen))

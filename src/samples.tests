@@ -1,7 +1,7 @@
 // Short ways to write weeks and fortunes in tests.
 import ./draft { Draft }
 import ./fortune { Fortune, Link, Prediction, Timing }
-import ./week { Omen, Week }
+import ./week { Events, Omen, Week }
 
 // Reads days such as "lose, , meet sing". The rest of the week is quiet.
 pub fn week_of(days: Str) -> Week {
@@ -97,4 +97,13 @@ pub fn every_prediction() -> List<Prediction> {
   }
 
   predictions
+}
+
+pub fn every_week_of(one: Omen, other: Omen) -> List<Week> {
+  kinds_of_day: [Events; 4] = [[], [one], [other], [one, other]]
+  List.filled_by(Int(4).pow(7), number => {
+    var week = Week.quiet()
+    for day in 0..7 { week.days[day] = kinds_of_day[number / Int(4).pow(day) % 4] }
+    week
+  })
 }

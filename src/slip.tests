@@ -1,6 +1,6 @@
 import ./onlooker { is_met }
-import ./samples { every_prediction, typed }
-import ./week { Events, Week }
+import ./samples { every_prediction, every_week_of, typed }
+import ./week { Week }
 
 fn prediction_of(keys: Str) -> Prediction {
   (typed(keys).fortune() else panic("it's a fortune")).first
@@ -24,10 +24,7 @@ test meaning_of {
 test "each form's meaning agrees with the verdict, in every week of its two omens" {
   prediction = prediction_of("{each("", "n ")}s{each("", " b k", " a k", " w k", " u k")}")
   condition = meaning(prediction)
-  kinds_of_day: [Events; 4] = [[], [:sing], [:kiss], [:sing, :kiss]]
-  for number in 0..Int(4).pow(7) {
-    var week = Week.quiet()
-    for day in 0..7 { week.days[day] = kinds_of_day[number / Int(4).pow(day) % 4] }
+  for week in every_week_of(:sing, :kiss) {
     expect is_met(condition, week) == prediction.judge(week).is_true
   }
 }

@@ -1,11 +1,12 @@
 // A Session runs the view with no terminal.
 import extra/tui { Frame }
 import ./draft { sentence }
-import ./fortune { Fortune }
-import ./onlooker { Sight, last_number, look_at }
+import ./fortune { Fortune, Link }
+import ./onlooker { Sight, follows_rule, last_number, look_at }
 import ./party { Person }
 import ./samples {
-  every_prediction, keys_with_every_word, read_aloud, typed, week_of, will, will_never,
+  every_prediction, every_week_of, keys_with_every_word, read_aloud, typed, week_of, will,
+  will_never,
 }
 
 const backspace = "\x7f"
@@ -199,6 +200,18 @@ test "the rules say what each word of timing means" {
   expect player.sees("before   on an earlier day: the same day doesn't count")
   expect player.sees("after    on a later day") and player.sees("when     on the same day")
   expect player.sees("until    every day from Monday, up to the first time")
+}
+
+test "each rule on that page agrees with the verdict, in every week of two omens" {
+  link = each(Link.all)
+  var player = Player.new()
+  player.types(escape)
+  page = player.frame().text()
+  [rule] = page.lines().filter_map(line => line.trim().strip_prefix(link.name))
+    else panic("there isn't one rule for {link}")
+  for week in every_week_of(:sing, :kiss) {
+    expect follows_rule(rule.trim(), "sing", "kiss", week) == will(:sing, link, :kiss).fits(week)
+  }
 }
 
 test "the rules warn that until is false of what happens on Monday" {
