@@ -88,8 +88,7 @@ pub fn is_met(condition: Str, week: Week) -> Bool {
     ["no", "day", "has", "both", a, "and", b] => not gaps(a, b, week).has(0)
     [a, _, _, _, b, ..]
         if bare == "{a} is on Monday {b} isn't and {a} goes on daily until a {b}" => {
-      end = days_before_first(b, week)
-      end > 0 and days_of(a, week).count(day => day < end) == end
+      is_daily_until(a, b, week)
     }
     [_, a, _, _, _, _, _, b, ..]
         if bare == "no {a} is earlier than the first {b} with no {b} no {a}" => {
@@ -101,15 +100,18 @@ pub fn is_met(condition: Str, week: Week) -> Bool {
 
 // Takes a line of the rules page at its word, for the fortune that puts its link between a and b.
 pub fn follows_rule(rule: Str, a: Str, b: Str, week: Week) -> Bool {
-  end = days_before_first(b, week)
-  is_daily = days_of(a, week).count(day => day < end) == end
   match rule {
     "on an earlier day: the same day doesn't count" => gaps(a, b, week).any(gap => gap > 0)
     "on a later day" => gaps(a, b, week).any(gap => gap < 0)
     "on the same day" => gaps(a, b, week).has(0)
-    "every day from Monday, up to the first time that it happens" => is_daily
+    "every day before it first happens, which can't be on Monday" => is_daily_until(a, b, week)
     else => panic("can't make sense of: {rule}")
   }
+}
+
+fn is_daily_until(verb: Str, awaited: Str, week: Week) -> Bool {
+  end = days_before_first(awaited, week)
+  end > 0 and days_of(verb, week).count(day => day < end) == end
 }
 
 fn days_of(verb: Str, week: Week) -> List<Int> {

@@ -23,7 +23,7 @@ const words: [(Str, Str); 6] = [
   ("before", "on an earlier day: the same day doesn't count"),
   ("after", "on a later day"),
   ("when", "on the same day"),
-  ("until", "every day from Monday, up to the first time that it happens"),
+  ("until", "every day before it first happens, which can't be on Monday"),
   ("never", "not once, as in \"you will never sing in public until…\""),
   ("and", "joins two predictions, which both have to come true"),
 ]

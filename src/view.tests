@@ -199,7 +199,7 @@ test "the rules say what each word of timing means" {
   player.types(escape)
   expect player.sees("before   on an earlier day: the same day doesn't count")
   expect player.sees("after    on a later day") and player.sees("when     on the same day")
-  expect player.sees("until    every day from Monday, up to the first time")
+  expect player.sees("until    every day before it first happens")
 }
 
 test "each rule on that page agrees with the verdict, in every week of two omens" {
