@@ -54,7 +54,18 @@ pub type App {
     @evening.ticks_left == old @evening.ticks_left or @evening.is_freshly_laid()
   }
 
-pub fn App.new(seed: Int) -> App { App { seed, evening: Evening.new(seed) } }
+  // Any other key, such as Ctrl-U, can change the slip, but can't serve it or move the game on.
+  claim every pub method except [tick, press] {
+    @evening.cookies == old @evening.cookies
+      and @evening.course == old @evening.course
+      and identical(self, App { ..old self, evening: @evening, was_refused: @was_refused })
+  }
+
+pub fn App.new(seed: Int) -> App {
+  claim result.page is :title and result.evening.course == 0 and result.evening.is_freshly_laid()
+
+  App { seed, evening: Evening.new(seed) }
+}
 
 spec fn App.is_writing(self) -> Bool { @page is :table and @evening.served() is none }
 
@@ -130,6 +141,14 @@ pub fn App.press(edit self, key: Key) {
     }
   }
 
+  // The player can always come to the table, and finds it just as it was left.
+  claim if old @page is :title | :paused {
+    (@page is :table) == (key is :enter or key is :escape and old @page is :paused)
+      and (@page is :table or @page == old @page)
+      and @reveal_ticks == old @reveal_ticks
+      and @shows_house == old @shows_house
+  }
+
   // Only the best score carries over into another evening.
   claim if old @page is :bill {
     if key is :enter {
@@ -195,6 +214,8 @@ fn App.write(edit self, key: Key) {
 }
 
 pub fn App.clear_slip(edit self) {
+  claim if (old self).is_writing() { @evening.draft.is_blank() }
+
   @was_refused = false
   if @page is :table and @evening.served() is none { @evening.draft = Draft.new() }
 }
