@@ -111,6 +111,9 @@ fn followers(phrases: [Phrase]) -> List<Phrase> {
       == (read_prediction(last_half(phrases)) is some(done) and done.timing is none)
   }
 
+  claim result.has(:negation) == last_half(phrases).is_empty()
+  claim result.has(:conjunction) == (read_fortune(phrases) is some(done) and done.second is none)
+
   omens = Omen.all.map(omen => Phrase.omen(omen))
   half = last_half(phrases)
   if half.is_empty() { return omens + [:negation] }
