@@ -146,3 +146,12 @@ pub proof fn before_needs_both_events(week: Week, first: Omen, second: Omen) {
   ).is_true
   claim week.days.any(events => events.has(first)) and week.days.any(events => events.has(second))
 }
+
+// A timeline never shows its verdict while a later day could still change it.
+pub proof fn a_verdict_is_never_early(fortune: Fortune, week: Week, other: Week) {
+  require every day in 0..7 {
+    if day <= fortune.judge(week).day { other.days[day] == week.days[day] }
+  }
+
+  claim comes_true(fortune, other) == comes_true(fortune, week)
+}

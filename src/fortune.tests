@@ -1,4 +1,5 @@
-import ./samples { week_of, will, will_never }
+import ./samples { every_week_of, week_of, will, will_never }
+import ./week { Events }
 
 fn true_on(day: Day) -> Verdict { Verdict { is_true: true, day } }
 fn false_on(day: Day) -> Verdict { Verdict { is_true: false, day } }
@@ -67,6 +68,31 @@ test "nothing after a verdict's day can change it" (fortune: Fortune, week: Week
   var changed = week
   for day in verdict.day + 1..days_in_week { changed.days[day] = other.days[day] }
   expect fortune.judge(changed) == verdict
+}
+
+// Whether the prediction turns out the same, whichever kind of day fills the rest of the week.
+fn is_decided(prediction: Prediction, week: Week, today: Int) -> Bool {
+  kinds_of_day: [Events; 4] = [[], [:sing], [:kiss], [:sing, :kiss]]
+  kinds_of_day.all(events => {
+    var changed = week
+    for day in today + 1..days_in_week { changed.days[day] = events }
+    prediction.judge(changed).is_true == prediction.judge(week).is_true
+  })
+}
+
+test "each form is settled on the first day that decides it, in every week of its two omens" {
+  link = each(none, Link.before, Link.after, Link.when, Link.until)
+  timing = link.map(word => Timing { link: word, omen: :kiss })
+  prediction = Prediction { is_never: each(false, true), omen: :sing, timing }
+  for week in every_week_of(:sing, :kiss) {
+    verdict = prediction.judge(week)
+    if link != :until and verdict.is_true == prediction.is_never {
+      expect verdict.day == last_day  // What doesn't happen is given the whole week.
+    } else {
+      expect is_decided(prediction, week, verdict.day)
+      expect verdict.day == 0 or not is_decided(prediction, week, verdict.day - 1)
+    }
+  }
 }
 
 test "the order within a day doesn't matter" (fortune: Fortune, week: Week) {
