@@ -362,6 +362,25 @@ fn Player.looks(edit self) -> Sight {
   sight
 }
 
+test "the week plays out a day at a time, and each mark waits for its day" {
+  var player = Player.new()
+  player.types("hear\r")
+  for today, name in [
+    "Monday", "Tuesday", "Wednesday", "Thursday", "Friday", "Saturday", "Sunday",
+  ] {
+    expect player.sees("The week goes by… {name}")
+    sight = player.looks()
+    for row in sight.diners + sight.passersby {
+      has_heard = row.week.days[..today].any(events => events.has(:hear))
+      expect row.mark == if has_heard { "✓" } else { "" }
+    }
+
+    player.waits(300ms)
+  }
+
+  expect player.sees("Enter go on")
+}
+
 // A fortune that's drawn blindly is seldom true, so `safe` picks one of those that fit the diners.
 type Aim = safe(u8) | house | blind(Fortune) | unfinished
 type Delay = Int where 0 <= it < 900
@@ -419,20 +438,22 @@ fn Player.plays(edit self, turn: Turn) -> Int? {
 }
 
 fn Player.plays_evening(edit self, turns: [Turn; 8]) {
-  var rewards = List<Int?>(), score = 0, stars = 3
+  var served = List<(Text, Int?)>(), score = 0, stars = 3
   for turn in turns {
     sight = @looks()
     expect (sight.score, sight.stars, sight.seconds) == (score, stars, 90)
       and sight.slip == "you will"
+    words = if turn.aim is :unfinished { "(an empty cookie)" } else { @words_for(turn.aim) }
     reward = @plays(turn)
-    rewards.push(reward)
+    served.push((words, reward))
     if reward is some(points) { score += points } else { stars -= 1 }
     if stars == 0 { break }
   }
 
   bill = @frame().text()
   lines = bill.lines()
-  for at, reward in rewards {
+  for at, (words, reward) in served {
+    expect lines[8 + at].contains(if words.size <= 66 { " {words}  " } else { " {words[..65]}…" })
     expect last_number(lines[8 + at]) == (reward else 0)
     expect lines[8 + at].contains(if reward is none { "✗" } else { "✓" })
   }
