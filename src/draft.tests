@@ -77,6 +77,14 @@ test "any fortune reads back from its sentence" (fortune: Fortune) {
   expect typed(sentence(fortune)).fortune() == fortune
 }
 
+test "two letters of each keyword are always enough" {
+  for prediction in every_prediction() {
+    fortune = Fortune { first: prediction, second: prediction }
+    keys = phrases_in(fortune).map(phrase => Text(phrase.keyword()[..2])).join(" ")
+    expect typed(keys).fortune() == fortune
+  }
+}
+
 // This holds both ways: a slip that reads as a whole fortune is never refused.
 fn expect_slip_is_judged(draft: Draft) {
   slip = draft.slip()
