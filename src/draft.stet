@@ -134,13 +134,10 @@ pub proof fn every_fortune_is_offered(draft: Draft, fortune: Fortune, done: Size
   require draft.with_word_ended().phrases == phrases_in(fortune)[..done]
   claim draft.choices().has(phrases_in(fortune)[done])
 
-  shown = draft.with_word_ended().phrases
   first = phrases_of(fortune.first)
   prove not first.has(:conjunction)
-  if done <= first.size {
-    prove last_half(shown) == first[..done]
-  } else if fortune.second is some(second) {
-    prove shown.find(:conjunction) == first.size
+  if done > first.size {
+    prove draft.with_word_ended().phrases.find(:conjunction) == first.size
   }
 }
 
