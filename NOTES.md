@@ -3,7 +3,8 @@
 ## Open questions about the spec
 - **Which occurrence does "before" mean, when something happens twice?** Any of them. "You will
   lose something before you meet a stranger" is true if some loss is on an earlier day than some
-  meeting, even if another meeting came first. Both have to happen within the week.
+  meeting, even if another meeting came first. Both have to happen within the week. The alternative
+  is to count only the first meeting, which would fail about half of the house's "before" fortunes.
 - **Does "until" promise that the second thing happens?** No. If it never does, the first half has
   to hold for the whole week.
 - **Is "sing until kiss" true of someone who kisses on Monday?** No, since no day of singing comes
