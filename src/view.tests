@@ -221,6 +221,15 @@ test "the rules warn that until is false of what happens on Monday" {
   expect player.sees("can't be on Monday")
 }
 
+test "the rules say how to type after and and, which a lone a can't be trusted for" {
+  var player = Player.new()
+  player.types("m af s an n k{escape}")
+  expect player.sees("af for \"after\"") and player.sees("an for \"and\"")
+  player.types(escape)
+  expect player.looks().slip
+    == "you will meet a stranger after you sing in public and you will never kiss someone"
+}
+
 test "q is a letter at the table, and quits from the pause" {
   var player = Player.new()
   player.types("q")
