@@ -109,6 +109,24 @@ pub fn follows_rule(rule: Str, a: Str, b: Str, week: Week) -> Bool {
   }
 }
 
+// The keys that the rules page teaches for a main word: its initial, unless the page names others.
+pub fn keys_by_rules(page: Str, word: Str) -> Text {
+  (before, some(_)) = page.cut_text(" for \"{word}\"") else return word[..1]
+  before.words().last() else panic("no keys for {word}")
+}
+
+// A word on the "Next word" line. Its keys are its initial, unless others follow it in brackets.
+pub data Offer { word: Text, keys: Text }
+
+pub fn offers_on(screen: Str) -> List<Offer> {
+  advice = screen.lines().filter_map(line => line.trim().strip_prefix("Next word:  ")).first()
+    else panic("there's no advice")
+  advice.split_text("  ").map(offer => match offer.words().list() {
+    [word, keys] => Offer { word, keys: keys.trim_prefix("(").trim_suffix(")") }
+    else => Offer { word: offer, keys: offer[..1] }
+  })
+}
+
 fn is_daily_until(verb: Str, awaited: Str, week: Week) -> Bool {
   end = days_before_first(awaited, week)
   end > 0 and days_of(verb, week).count(day => day < end) == end

@@ -83,6 +83,17 @@ fn read_half(words: Str) -> Prediction? {
 
 fn read_omen(words: Str) -> Omen? { (try omen_words.first_where(pair => pair.0 == words)).1 }
 
+// The words of a sentence that say which fortune it is.
+pub fn main_words(sentence: Str) -> List<Text> {
+  sentence.words()
+    .filter(word => {
+      word is "never" | "and"
+        or Omen.from_name(word) is not none
+        or Link.from_name(word) is not none
+    })
+    .map(word => Text(word))
+}
+
 pub fn every_prediction() -> List<Prediction> {
   var timings: List<Timing?> = [none]
   for link in Link.all {

@@ -2,11 +2,11 @@
 import extra/tui { Frame }
 import ./draft { sentence }
 import ./fortune { Fortune, Link }
-import ./onlooker { Sight, follows_rule, last_number, look_at }
+import ./onlooker { Sight, follows_rule, keys_by_rules, last_number, look_at, offers_on }
 import ./party { Person }
 import ./samples {
-  every_prediction, every_week_of, keys_with_every_word, read_aloud, typed, week_of, will,
-  will_never,
+  every_prediction, every_week_of, keys_with_every_word, main_words, read_aloud, typed, week_of,
+  will, will_never,
 }
 
 const backspace = "\x7f"
@@ -228,6 +228,40 @@ test "the rules say how to type after and and, which a lone a can't be trusted f
   player.types(escape)
   expect player.looks().slip
     == "you will meet a stranger after you sing in public and you will never kiss someone"
+}
+
+test "every fortune comes out on the slip when it's typed as the rules page teaches" {
+  var player = Player.new()
+  player.types(escape)
+  page = player.frame().text()
+  predictions = every_prediction()
+  halves = predictions.map(first => {
+    main_words(sentence(Fortune { first })).map(word => keys_by_rules(page, word)).join(" ")
+  })
+
+  joint = keys_by_rules(page, "and")
+  for at, first in predictions {
+    expect_keys_give(halves[at], Fortune { first })
+    for other, second in predictions {
+      expect_keys_give("{halves[at]} {joint} {halves[other]}", Fortune { first, second })
+    }
+  }
+}
+
+fn expect_keys_give(keys: Str, fortune: Fortune) {
+  slip = typed(keys).slip()
+  expect read_aloud(slip.written + slip.suggested) == fortune
+}
+
+test "any fortune comes out on the slip when it's typed as Next word teaches" (fortune: Fortune) {
+  var player = Player.new()
+  for word in main_words(sentence(fortune)) {
+    offer = offers_on(player.frame().text()).first_where(offer => offer.word == word)
+      else panic("{word} isn't offered")
+    player.types(" {offer.keys}")
+  }
+
+  expect read_aloud(player.looks().slip) == fortune
 }
 
 test "q is a letter at the table, and quits from the pause" {
