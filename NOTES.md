@@ -13,6 +13,8 @@ None.
 5. The fortune that's judged is the one that I see on the slip.
 6. Each cookie is scored once, and it only hardens while I can see the table.
 7. An unfinished fortune is never judged, or shown as if it had been.
+8. Any fortune typed in the shorthand that the game's own screens teach comes out on the slip as
+   that fortune.
 
 ## Other rules
 - "Before" and "after" take any pair of occurrences. "Lose before meet" is true if some loss is on
@@ -39,7 +41,9 @@ None.
 - A lone "a" is the filler where one is still to come, as after meet, find, hear or ride. So "s a k"
   is "sing after kiss", but "m a s" is only "meet a stranger", and "m a k" is a typo.
 - "Next word" lists the keywords that can follow the slip, with its suggested words, or else those
-  that can replace a typo.
+  that can replace a typo. It writes "after (af)" and "and (an)".
+- The rules page, at the start and in a pause, says to type af for "after" and an for "and", and
+  that one letter is enough for every other main word.
 - A verdict that rests on something not happening is shown on Sunday, unless an "until" ends sooner.
 - The bill cuts a long fortune short, with an ellipsis.
 - Keys other than Esc do nothing during the two seconds in which a week plays out.

@@ -22,6 +22,12 @@ pub fn Phrase.keyword(self) -> Str {
   }
 }
 
+// Letters that pick this phrase wherever it can come. A lone "a" may be a filler, as in "meet a
+// stranger", and otherwise it's "after" and not "and".
+pub fn Phrase.shorthand(self) -> Str {
+  @keyword()[..if self is :link(:after) | :conjunction { 2 } else { 1 }]
+}
+
 fn Phrase.fillers(self) -> Str {
   match self {
     :negation => ""

@@ -2,7 +2,7 @@
 import extra/tui { Frame }
 import ./app { App }
 import ./cookie { points_per_passerby, seconds_to_harden }
-import ./draft { sentence }
+import ./draft { Phrase, sentence }
 import ./evening { starting_stars }
 import ./palette
 import ./party { menu }
@@ -54,13 +54,22 @@ pub fn draw_rules(edit frame: Frame, banner: Str, keys: Str) {
     frame.put(14, 13 + row, meaning, palette.plain)
   }
 
-  frame.put(3, 20, "Type a fortune in full, or just the start of each main word:", palette.plain)
-  frame.put(5, 21, "l b m   ", palette.gold)
+  draw_shorthand(edit frame, 20)
+  frame.put(1, keys_row, keys, palette.faint)
+}
+
+// Takes three rows.
+fn draw_shorthand(edit frame: Frame, top: Int) {
+  frame.put(3, top, "Type a fortune in full, or shorten it: ", palette.plain)
+  frame.append(Phrase.link(:after).shorthand(), palette.gold)
+  frame.append(" for \"after\", ", palette.plain)
+  frame.append(Phrase.conjunction.shorthand(), palette.gold)
+  frame.append(" for \"and\".", palette.plain)
+  frame.put(3, top + 1, "One letter is enough for every other main word:", palette.plain)
+  frame.put(5, top + 2, "l b m   ", palette.gold)
   for word in "you will lose something before you meet a stranger".words() {
     frame.append(" {word}", slip.style_of(word))
   }
-
-  frame.put(1, keys_row, keys, palette.faint)
 }
 
 pub fn draw_bill(edit frame: Frame, app: App) {

@@ -101,6 +101,7 @@ fn draw_draft(edit frame: Frame, draft: Draft, was_refused: Bool) {
   choices = draft.choices()
   for phrase in choices {
     frame.append("  {phrase.keyword()}", slip.style_of(phrase.keyword()))
+    if phrase.shorthand().size > 1 { frame.append(" ({phrase.shorthand()})", palette.gold) }
   }
 
   if choices.is_empty() {

@@ -61,7 +61,7 @@ test "the slip shows the fortune in full, and what it means" {
 
   player.types(" an n s ")
   expect player.sees("│ and you will never sing in public  ")
-  expect player.sees("and if sing is on no day") and player.sees("before  after  when  until")
+  expect player.sees("and if sing is on no day") and player.sees("before  after (af)  when  until")
 }
 
 test "any fortune fits on the slip, and so does its meaning" (fortune: Fortune) {
@@ -76,9 +76,32 @@ test "any fortune fits on the slip, and so does its meaning" (fortune: Fortune) 
 test "the next words follow the slip, even before Space has finished its last word" {
   var player = Player.new()
   player.types("lose")
-  expect player.sees("Next word:  before  after  when  until  and")
+  expect player.sees("Next word:  before  after (af)  when  until  and (an)")
   player.types(" b m")
-  expect player.sees("Next word:  and")
+  expect player.sees("Next word:  and (an)")
+}
+
+test "Next word gives the keys for after and and, and for no other word" {
+  (keys, advice) = each(
+    ("", "lose  meet  find  sing  hear  ride  kiss  burn  never"),
+    ("m", "before  after (af)  when  until  and (an)"),
+    ("m a k", "before  after (af)  when  until  and (an)"),
+    ("l af k", "and (an)"),
+    ("l an k", "before  after (af)  when  until"),
+  )
+  var player = Player.new(7)
+  player.types(keys)
+  expect player.frame().text().lines()[22].trim() == "Next word:  {advice}"
+}
+
+test "a lone a is the filler where one is still to come" {
+  (keys, words) = each(
+    ("m a s", "you will meet a stranger"),
+    ("l a m", "you will lose something after you meet a stranger"),
+  )
+  var player = Player.new(7)
+  player.types(keys)
+  expect player.looks().slip == words
 }
 
 test "at every point of a fortune, the next words are just those that the slip would take" {
@@ -200,6 +223,32 @@ test "the rules say what each word of timing means" {
   expect player.sees("before   on an earlier day: the same day doesn't count")
   expect player.sees("after    on a later day") and player.sees("when     on the same day")
   expect player.sees("until    every day before it first happens")
+}
+
+test "the title page and the pause show all of the rules, with nothing cut off" {
+  (keys, hints) = each(("", "Enter start   Q quit"), ("\r{escape}", "Enter resume   Q quit"))
+  var player = Player { app: App.new(7), session: ui.Session.new((80, 24)) }
+  _ = player.frame()
+  player.types(keys)
+  expect player.frame().text().lines()[7..].map(line => Text(line.trim())) == [
+    "You can see everyone's coming week, but not who will get the cookie.",
+    "In the 90 seconds that it takes to harden, write one fortune that comes",
+    "true for every diner, or lose one of your 3 stars. Be bold: each passerby",
+    "that it's false for earns you 100 points. At each of tonight's 8 tables,",
+    "there's a fortune that fits all the diners and none of the passersby.",
+    "",
+    "before   on an earlier day: the same day doesn't count",
+    "after    on a later day",
+    "when     on the same day",
+    "until    every day before it first happens, which can't be on Monday",
+    "never    not once, as in \"you will never sing in public until…\"",
+    "and      joins two predictions, which both have to come true",
+    "",
+    "Type a fortune in full, or shorten it: af for \"after\", an for \"and\".",
+    "One letter is enough for every other main word:",
+    "l b m    you will lose something before you meet a stranger",
+    hints,
+  ]
 }
 
 test "each rule on that page agrees with the verdict, in every week of two omens" {
