@@ -10,7 +10,7 @@ pub const points_per_passerby = 100
 pub type Seconds = Int where 0 <= it <= seconds_to_harden
 
 pub type Cookie =
-  | empty           // It hardened with no fortune inside.
+  | empty           // It hardened with no whole fortune inside.
   | wrong(Fortune)  // The fortune is false for a diner.
   | right(Fortune, Earnings)
 

@@ -183,6 +183,9 @@ pub fn Draft.erase(edit self) {
 // What the slip shows. `written` ends at the cursor, and `suggested` is the rest of its phrase.
 pub data Slip { written: Text, suggested: Text }
 
+// Whether it shows anything but the opening, which is there before any key is pressed.
+pub fn Slip.is_begun(self) -> Bool { (@written + @suggested).trim() != opening }
+
 pub fn Draft.slip(self) -> Slip {
   // The slip spells out the fortune that would be served, with perhaps a space before the cursor.
   claim if @fortune() is some(fortune) {

@@ -114,6 +114,7 @@ fn draw_draft(edit frame: Frame, draft: Draft, was_refused: Bool) {
 
 fn draw_served(edit frame: Frame, app: App, cookie: Cookie) {
   party = app.evening.party
+  as_left = app.evening.draft.slip()
   shown = if app.shows_house { party.house_fortune } else { cookie.fortune() }
   if shown is some(fortune) {
     draw_weeks(edit frame, party, fortune.omens(), Reading { fortune, days: app.days_revealed() })
@@ -126,7 +127,8 @@ fn draw_served(edit frame: Frame, app: App, cookie: Cookie) {
     slip.draw_meaning(edit frame, meaning_top, fortune)
   } else {
     draw_weeks(edit frame, party, [], none)
-    _ = slip.draw(edit frame, slip_top, Slip { written: "", suggested: "" }, palette.faint)
+    kept = if as_left.is_begun() { as_left } else { Slip { written: "", suggested: "" } }
+    _ = slip.draw(edit frame, slip_top, kept, palette.faint)
   }
 
   if not app.is_revealed() {
@@ -144,13 +146,17 @@ fn draw_served(edit frame: Frame, app: App, cookie: Cookie) {
     frame.put(1, advice_row, "This one fits every diner, and none of the passersby.", palette.gold)
     frame.put(1, keys_row, "Enter go on   Tab see your cookie", palette.faint)
   } else {
-    frame.put(1, advice_row, outcome(cookie, party), palette.for_truth(not cookie.costs_a_star()))
+    news = outcome(cookie, party, as_left)
+    frame.put(1, advice_row, news, palette.for_truth(not cookie.costs_a_star()))
     frame.put(1, keys_row, "Enter go on   Tab see the house's fortune", palette.faint)
   }
 }
 
-fn outcome(cookie: Cookie, party: Party) -> Text {
+fn outcome(cookie: Cookie, party: Party, as_left: Slip) -> Text {
   match cookie {
+    :empty if as_left.is_begun() => {
+      "The cookie hardened before the fortune was finished. You lose a star."
+    }
     :empty => "The cookie hardened with no fortune inside. You lose a star."
     :wrong(fortune) => {
       unlucky = party.diners.first_where(diner => not fortune.fits(diner.week))
