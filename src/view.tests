@@ -76,6 +76,13 @@ test "any fortune fits on the slip, and so does its meaning" (fortune: Fortune) 
   expect lines[19..21].all(line => line.trim_end().size < 80)
 }
 
+test "the longest typo fits on the slip after the longest prediction" {
+  var player = Player.new()
+  player.types("n m b m an you wilnevermeet")
+  expect player.looks().slip
+    == "you will never meet a stranger before you meet a stranger and you wilnevermeet"
+}
+
 test "the next words follow the slip, even before Space has finished its last word" {
   var player = Player.new()
   player.types("lose")
