@@ -83,6 +83,22 @@ test "the longest typo fits on the slip after the longest prediction" {
     == "you will never meet a stranger before you meet a stranger and you wilnevermeet"
 }
 
+test "at every point of the longest fortune, a typo of any length stays inside the slip" {
+  keys =
+    "you will never meet a stranger before you meet a stranger and ".repeat(2).trim_suffix("and ")
+  for size in 0..=keys.size {
+    var player = Player.new()
+    player.jots(keys[..size])
+    for _ in 0..12 {
+      player.jots("x")
+      frame = player.frame()
+      expect player.looks().slip == player.app.evening.draft.slip().written
+      expect frame.text().lines()[16..18].all(line => line.ends_with(" │"))
+      expect frame.cursor is some((column, _)) and column < 79
+    }
+  }
+}
+
 test "the next words follow the slip, even before Space has finished its last word" {
   var player = Player.new()
   player.types("lose")
