@@ -6,6 +6,7 @@ import ./palette
 import ./week { Omen }
 
 const inner_width = 77
+const text_width = inner_width - 2
 const text_column = 3
 
 // The second prediction has a line of its own, which begins with this.
@@ -21,7 +22,9 @@ pub fn draw(edit frame: Frame, top: Int, slip: Slip, border: Style) -> (Int, Int
   frame.put(1, top + 3, "╰{"─".repeat(inner_width)}╯", border)
 
   whole = slip.written + slip.suggested
-  break_at = whole.find_bytes(second_line)
+
+  // A typo can stand in for the "will", and be too long for the first line.
+  break_at = whole.find_bytes(if whole.size <= text_width { second_line } else { "and you" })
   var at = 0
   for word in whole.split(' ') {
     (column, row) = position(at, break_at)
