@@ -1,7 +1,10 @@
 # Notes
 
 ## Open questions about the spec
-None.
+- A first sitting that never reached the book, because nothing could be saved, leaves no trace. So a
+  later evening of that seed isn't a replay, and can set the best score. If it reaches the book late,
+  after another game has put the same seed in, the late one is the replay. Is that acceptable under
+  rule 10? The ticket's "already in the book" is followed.
 
 ## Rules that must always hold
 1. Every table can be won: there's a fortune that I can type, which comes true for all its diners
@@ -15,6 +18,12 @@ None.
 7. An unfinished fortune is never judged, or shown as if it had been.
 8. Any fortune typed in the shorthand that the game's own screens teach comes out on the slip as
    that fortune.
+9. Once I've seen a verdict without a warning, that cookie stays in the book as it was served, even
+   if the game is killed or another is running.
+10. The best score only comes from my first sitting at a seed, against the clock. Practice never
+    changes a score or a star.
+11. A practice table is the one that I was dealt, and is judged as in an evening.
+12. A book that's damaged or unreadable, or a file that isn't a book, is left untouched.
 
 ## Other rules
 - "Before" and "after" take any pair of occurrences. "Lose before meet" is true if some loss is on
@@ -45,13 +54,32 @@ None.
 - The rules page, at the start and in a pause, says to type af for "after" and an for "and", and
   that one letter is enough for every other main word.
 - A verdict that rests on something not happening is shown on Sunday, unless an "until" ends sooner.
-- The bill cuts a long fortune short, with an ellipsis.
-- Keys other than Esc do nothing during the two seconds in which a week plays out.
+- The bill cuts a long fortune short, with an ellipsis. An opened evening does so sooner, to make
+  room for its other columns.
+- Keys other than Esc, and `?` in practice, do nothing during the two seconds in which a week plays
+  out.
 - The clock counts ticks, and a missed tick is the player's gain, as on a very slow terminal, or
   each time that the window shrinks too far.
 - The clock stops during a pause, while the window is under 80 by 24, and while the program is
   suspended. Resuming it can cost one tick, a tenth of a second.
 - Every table has a fortune of one omen that misses one passerby, and none that misses more.
-- Another evening uses the next seed. The best score lasts until the program ends, and nothing is
-  saved.
+- Another evening uses the next seed, even if that has seven digits or makes a replay.
+- Without `--seed`, the seed is chosen at the start, from those of 0 to 999999 that the book doesn't
+  have. If it has them all, the evening is a replay.
+- "Newest first" is the order in which evenings went into the book, whatever their dates. The date is
+  in UTC if TZ names a zone that the machine doesn't have.
+- Other games' evenings are read whenever something is saved, at the bill, and when B opens the book.
+- An empty file isn't a book, and nor is a folder, a pipe or a device. A book that has been edited
+  counts as damaged.
+- If the book can't be opened at the start, or has no place because HOME isn't set, nothing is saved
+  for the whole run, and every verdict and bill says "Not saved".
+- "Not saved" shows from the moment that a cookie is served, in practice too. What wasn't saved is
+  tried again whenever the book is next read, and the warning goes once all of it is in.
+- A save fails if another game holds the book for three seconds, if the book has been damaged since
+  the start, or if the folder of a `--book` file is missing. The usual folder is made when needed.
+- If the book is removed during a run, the evenings that this run played or solved a table of go
+  into a new one.
+- In practice, a table is solved as the fortune is served, even if Esc cuts the week short. Enter
+  brings the slip back just as it was typed, also from the house's fortune. Q is a letter there.
+- The key that closes the rules in practice does nothing else, and the week waits while they show.
 - Quitting exits with 0, Ctrl-C with 130, a wrong option with 2, and having no terminal with 1.
