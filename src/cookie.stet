@@ -24,6 +24,11 @@ pub fn Cookie.points(self) -> Int {
 
 pub fn Cookie.costs_a_star(self) -> Bool { self is not :right(_, _) }
 
+// Whether its fortune fits all the diners, and none of this many passersby.
+pub fn Cookie.solves(self, passersby: Int) -> Bool {
+  self is :right(_, earnings) and earnings.missed == passersby
+}
+
 pub fn Cookie.fortune(self) -> Fortune? {
   match self {
     :empty => none

@@ -1,4 +1,7 @@
 // Short ways to write weeks and fortunes in tests.
+import time { Date }
+import ./book { Entry, Sitting }
+import ./cookie { Cookie, Earnings }
 import ./draft { Draft }
 import ./fortune { Fortune, Link, Prediction, Timing }
 import ./week { Events, Omen, Week }
@@ -19,6 +22,22 @@ pub fn will(omen: Omen, link: Link, other: Omen) -> Fortune {
 
 pub fn will_never(omen: Omen, link: Link, other: Omen) -> Fortune {
   Fortune { first: Prediction { is_never: true, omen, timing: Timing { link, omen: other } } }
+}
+
+pub const today = Date { year: 2027, month: 1, day: 8 }
+
+// A true fortune that missed this many passersby, with no time left.
+pub fn missing(missed: u8) -> Cookie {
+  :right(will(:sing, :before, :kiss), Earnings { missed, time_bonus: 0 })
+}
+
+pub fn entry_of(run: Str, seed: Int, cookies: [Cookie] = []) -> Entry {
+  Entry { sitting: Sitting { run, seed }, date: today, cookies }
+}
+
+// An evening that ended after one true fortune, with 100 points for each passerby that it missed.
+pub fn finished(run: Str, seed: Int, missed: u8) -> Entry {
+  entry_of(run, seed, [missing(missed), :empty, :empty, :empty])
 }
 
 // A space ends a word, and "<" is Backspace.
