@@ -1,4 +1,5 @@
 // The book of evenings: what it keeps of each, and how news of one goes in.
+import bytes { Bytes }
 import time { Date }
 import ./cookie { Cookie }
 import ./evening { starting_stars }
@@ -55,6 +56,8 @@ fn Entry.catch_up(edit self, news: Entry) {
 
 // The oldest evening is first.
 pub type Book { pub readonly entries: List<Entry> = [] }
+
+pub Book is Bytes { is_saved = true }
 
 pub fn Book.new() -> Book { Book {} }
 

@@ -1,0 +1,80 @@
+// Keeps the book in a file, which other games may be using too.
+//
+// The file has a heading, the CRC-32 of the rest, and then the book in Stet's binary format. It's
+// only ever replaced whole, so a crash leaves the old book or the new.
+import bytes
+import crc
+import io
+import ./book { Book }
+import ./journal { Journal }
+
+const heading = "Fortunes That Come True: a book of evenings\n"
+
+// The screen stands still while a save waits for its turn, and the other game may have been
+// stopped.
+const longest_wait = 3s
+
+data NotABook {}
+
+// `folder` is made when the file is first saved.
+pub data BookFile { path: Path, folder: Path? = none }
+
+fn encode(book: Book) -> List<u8> {
+  body = bytes.encode(book)
+  concat([heading, crc.crc32(0, body).be_bytes(), body])
+}
+
+fn decode(contents: [u8]) -> Book? {
+  rest = try contents.strip_prefix(heading)
+  checksum = try rest.be32(0)
+  if checksum != crc.crc32(0, rest[4..]) { return none }
+  bytes.try_decode<Book>(rest[4..])
+}
+
+// A missing book is an empty one.
+fn book_in(contents: [u8]?) -> Book {
+  decode(contents else return Book.new()) else fail NotABook {}
+}
+
+// Any file may have been named, so this doesn't wait on a pipe, or read all of a film.
+fn BookFile.contents(self) -> List<u8>? {
+  stat = try io.stat(@path)
+  if stat.kind is not :file { fail NotABook {} }
+  file = io.open(@path)
+  if file.read_exact(0, heading.size) != heading.bytes { fail NotABook {} }
+  file.read_all()
+}
+
+// Returns none if the file is damaged or unreadable, or isn't a book.
+pub fn BookFile.read(self) -> Book? {
+  book_in(@contents()) catch _ { none }
+}
+
+// Brings the journal and the file up to date with each other, if that's due. If it fails, the
+// journal says that it isn't saved.
+pub fn BookFile.sync(self, edit journal: Journal) {
+  if not journal.is_due { return }
+
+  // Reading takes no turn, so other games' evenings are seen even if nothing can be written.
+  found = @read() else return journal.file_was_unreadable()
+  journal.file_was_read(found)
+  if journal.is_saved { return }
+
+  if found.entries.is_empty() and @folder is some(folder) {
+    io.make_folders(folder) catch _ { return }
+  }
+
+  written = @write(journal) catch _ { return }
+  journal.file_was_written(written)
+}
+
+// This reads the file again once it has its turn, since another game may have just saved.
+fn BookFile.write(self, journal: Journal) -> Book {
+  var merged = Book.new()
+  io.update(@path, wait: longest_wait, contents => {
+    merged = journal.merged_into(book_in(contents))
+    encode(merged)
+  })
+
+  merged
+}

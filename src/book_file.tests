@@ -1,0 +1,110 @@
+import system { FakeDisk }
+import ./book { Entry }
+import ./cookie { Cookie }
+import ./samples { entry_of, finished, missing }
+
+with Fs, Disk, FileInfo, FileControl = FakeDisk.new()
+
+fn shelf() -> BookFile { BookFile { path: "book" } }
+
+fn opened() -> Journal { Journal.new(shelf().read()) }
+
+fn save(edit journal: Journal, entry: Entry) {
+  journal.record(entry)
+  shelf().sync(edit journal)
+}
+
+fn saved_entries() -> List<Entry> { (shelf().read() else panic("it isn't a book")).entries }
+
+test "any cookies are read back as they were saved" (seed: Int, cookies: [Cookie; 3]) {
+  var journal = opened()
+  entry = Entry { ..entry_of("a", seed, cookies), mastered: [2] }
+  save(edit journal, entry)
+  expect journal.is_saved and saved_entries() == [entry]
+}
+
+test "a missing book is an empty one, and looking at it makes no file or folder" {
+  file = BookFile { path: "data/book", folder: "data" }
+  var journal = Journal.new(file.read())
+  journal.refresh()
+  file.sync(edit journal)
+  expect journal.has_file and journal.book.entries.is_empty() and not io.exists("data")
+
+  journal.record(entry_of("a", 1))
+  file.sync(edit journal)
+  expect journal.is_saved and io.exists("data/book")
+}
+
+test "a book with any byte changed, cut short anywhere or added to isn't read" {
+  var journal = opened()
+  save(edit journal, finished("a", 7, 2))
+  good = io.read("book")
+  expect decode(good) is not none and decode(good + [0]) is none
+  for at in 0..good.size {
+    var changed = copy good
+    changed[at] ^= 1
+    expect decode(changed) is none and decode(good[..at]) is none
+  }
+}
+
+test "a file that isn't a book is left alone, whether it came before the game or during it" {
+  contents = each("hello", "", heading)
+  var early = opened()
+  Fs.files["book"] = copy contents.bytes
+  var late = opened()
+  save(edit early, entry_of("a", 1))
+  save(edit late, entry_of("b", 2))
+  expect not early.is_saved and not late.is_saved and not late.has_file
+  expect late.book.entries == [entry_of("b", 2)] and io.read_text("book") == contents
+}
+
+test "a folder, a device or a file that can't be read isn't a book" {
+  var journal = opened()
+  save(edit journal, entry_of("a", 1))
+  Fs.denied = ["book"]
+  io.make_folders("folder")
+  expect shelf().read() is none
+  expect BookFile { path: "folder" }.read() is none
+    and BookFile { path: "/dev/null" }.read() is none
+}
+
+test "what a full disk refused goes in with the next save" {
+  var journal = opened()
+  save(edit journal, entry_of("a", 1, [missing(1)]))
+  Fs.free_bytes = 0
+  save(edit journal, finished("a", 1, 1))
+  expect not journal.is_saved and saved_entries() == [entry_of("a", 1, [missing(1)])]
+
+  Fs.free_bytes = 1 << 20
+  save(edit journal, entry_of("a", 2))
+  expect journal.is_saved and saved_entries() == [finished("a", 1, 1), entry_of("a", 2)]
+}
+
+test "another game's first sitting makes a replay, even of an evening that can't be saved" {
+  var first = opened(), second = opened()
+  save(edit first, entry_of("a", 30))
+  Fs.free_bytes = 0
+  save(edit second, finished("b", 30, 3))
+  expect not second.is_saved and second.book.best() is none
+  expect second.book.entries.map(entry => entry.is_replay) == [false, true]
+}
+
+test "a book that's all saved needn't be written to be read again" {
+  var journal = opened()
+  save(edit journal, finished("a", 1, 1))
+  changes = Fs.changes_tried
+  journal.refresh()
+  shelf().sync(edit journal)
+  expect journal.is_saved and Fs.changes_tried == changes
+}
+
+test "if the book is removed, this run's evenings go into a new one" {
+  var earlier = opened()
+  save(edit earlier, finished("a", 7, 1))
+  var journal = opened()
+  save(edit journal, finished("b", 7, 3))
+  io.remove("book")
+  journal.refresh()
+  shelf().sync(edit journal)
+  expect saved_entries() == [Entry { ..finished("b", 7, 3), is_replay: true }]
+}

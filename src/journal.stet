@@ -1,0 +1,56 @@
+// The book as this run knows it, and what of that has yet to reach the file. There are no ports
+// here.
+import ./book { Book, Entry, Sitting }
+
+pub type Journal {
+  // The state is copied for every key and tick, so a long book is shared.
+  pub readonly book: Frozen<Book>,
+  // The evenings that this run has news of.
+  mine: List<Sitting> = [],
+  // Without a file, the book is only in memory.
+  pub readonly has_file: Bool,
+  // The file is known to have all of this run's news.
+  pub readonly is_saved: Bool = true,
+  // The file is to be read, and written if need be, before anything more is drawn.
+  pub readonly is_due: Bool = false,
+}
+
+// `found` is none if there's no file that can be used.
+pub fn Journal.new(take found: Book?) -> Journal {
+  has_file = found is not none
+  Journal { book: Frozen.of(found else Book.new()), has_file }
+}
+
+pub fn Journal.record(edit self, news: Entry) {
+  if @book.entry(news.sitting) != news { @is_saved = false }
+  @book.edit_value(book => book.put(news))
+  @mine.push_unique(news.sitting)
+  @refresh()
+}
+
+// Asks for what other games have saved, and for another try at what this one hasn't.
+pub fn Journal.refresh(edit self) { @is_due = @has_file }
+
+// The book that the file should hold, if it holds this one now.
+pub fn Journal.merged_into(self, take found: Book) -> Book {
+  for entry in @book.entries {
+    if @mine.has(entry.sitting) { found.put(entry) }
+  }
+
+  found
+}
+
+pub fn Journal.file_was_read(edit self, found: Book) {
+  merged = @merged_into(found)
+  if merged != found { @is_saved = false }
+  (@book, @is_due) = (Frozen.of(merged), false)
+}
+
+pub fn Journal.file_was_unreadable(edit self) {
+  if not @mine.is_empty() { @is_saved = false }
+  @is_due = false
+}
+
+pub fn Journal.file_was_written(edit self, take written: Book) {
+  (@book, @is_saved) = (Frozen.of(written), true)
+}
