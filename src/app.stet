@@ -1,4 +1,4 @@
-// The state of the interface, and what each key does to it. There are no ports here.
+// The state of the interface to an evening, and what each key does to it. There are no ports here.
 import extra/tui { Key }
 import ./cookie { boldness, fits_every_diner, points_due, stars_lost }
 import ./draft { Draft }
@@ -23,8 +23,6 @@ pub type App {
   pub readonly reveal_ticks: RevealTicks = 0,
   // After the reveal, the timelines can show the house's fortune in place of the player's.
   pub readonly shows_house: Bool = false,
-  // The best score of this run's earlier evenings.
-  pub readonly best_before: Int? = none,
   pub readonly has_quit: Bool = false,
 }
   claim if @reveal_ticks > 0 { @evening.served() is not none }
@@ -149,13 +147,13 @@ pub fn App.press(edit self, key: Key) {
       and @shows_house == old @shows_house
   }
 
-  // Only the best score carries over into another evening.
+  // Another evening starts afresh, on the next seed.
   claim if old @page is :bill {
     if key is :enter {
       @page is :table
         and @evening.course == 0
         and @evening.is_freshly_laid()
-        and @best_before == max((old @best_before) else 0, (old @evening).score())
+        and @seed == old @seed +% 1
     } else {
       @page is :bill and identical(@evening, old @evening)
     }
@@ -176,9 +174,7 @@ pub fn App.press(edit self, key: Key) {
 }
 
 fn App.start_again(edit self) {
-  score = @evening.score()
-  best = if @best_before is some(earlier) { max(earlier, score) } else { score }
-  self = App { ..App.new(@seed +% 1), page: :table, best_before: best, has_quit: @has_quit }
+  self = App { ..App.new(@seed +% 1), page: :table, has_quit: @has_quit }
 }
 
 // Keys do nothing during the reveal, so that a player who's still typing when time runs out

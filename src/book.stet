@@ -65,7 +65,7 @@ pub fn Book.find(self, sitting: Sitting) -> Int? {
   @entries.find_last_where(entry => entry.sitting == sitting)
 }
 
-pub fn Book.entry(self, sitting: Sitting) -> read Entry? { @entries[try @find(sitting)] }
+pub fn Book.entry(self, sitting: Sitting) -> Entry? { @entries[try @find(sitting)] }
 
 // Adds an evening, or else whatever is new about it. Nothing that's in the book is taken back.
 pub fn Book.put(edit self, news: Entry) {

@@ -1,10 +1,4 @@
-import ./samples { entry_of, finished, missing }
-
-fn book_of(entries: [Entry]) -> Book {
-  var book = Book.new()
-  for entry in entries { book.put(entry) }
-  book
-}
+import ./samples { book_of, entry_of, finished, missing }
 
 test "an evening is unfinished until its eighth cookie or its last star" {
   expect not entry_of("a", 1).is_finished()

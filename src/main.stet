@@ -4,9 +4,13 @@
 import cli
 import io
 import screen_io { ScreenIo }
+import system
 import terminal
+import uuid
+import zone { Zone }
 import extra/term_ui as ui
-import ./app { App }
+import ./game { Game }
+import ./journal { Journal }
 import ./view
 
 // Write one fortune that comes true for a whole table, before the cookie hardens.
@@ -20,12 +24,14 @@ Options is cli.Cli { seed as "--seed N" }
 const time_to_stop = 5s
 
 // Takes over the terminal, runs the view until it ends, and then puts the terminal back.
-fn run_on_screen(edit app: App) -> ui.Ending {
+fn run_on_screen(edit game: Game) -> ui.Ending {
+  here = zone.local(system.time_zone()) catch _ { Zone.new_utc() }
+
   // The player types fast, so Esc and a letter are two keys.
   options = ui.Options { uses_mouse: false, uses_alt: false }
   (ending, received) = terminal.full_screen(time_to_stop, screen => with ScreenIo = screen.io() {
-    ui.run(edit app, options, (edit draft, edit provider) => with ui.View = edit provider {
-      view.show(edit draft)
+    ui.run(edit game, options, (edit draft, edit provider) => with ui.View = edit provider {
+      view.show(edit draft, here.to_local(Clock.now()).date)
     })
   })
 
@@ -36,8 +42,9 @@ fn run_on_screen(edit app: App) -> ui.Ending {
 
 fn main() -> u8 {
   options = cli.read<Options>("fortunes") catch e { return cli.report(e) }
-  var app = App.new(options.seed else Random.below(Int.max_value()))
-  ending = run_on_screen(edit app) catch e {
+  seed = options.seed else Random.below(Int.max_value())
+  var game = Game.new(uuid.v4(Random.bytes(16)).text(), seed, Journal.new(none))
+  ending = run_on_screen(edit game) catch e {
     return io.report(1, "fortunes: can't use the terminal: {e}")
   }
 

@@ -1,9 +1,9 @@
 // The pages around the game: the rules, and the bill at the end of an evening.
 import extra/tui { Frame }
-import ./app { App }
 import ./cookie { points_per_passerby, seconds_to_harden }
 import ./draft { Phrase, sentence }
 import ./evening { starting_stars }
+import ./game { Game }
 import ./palette
 import ./party { menu }
 import ./slip
@@ -72,8 +72,8 @@ fn draw_shorthand(edit frame: Frame, top: Int) {
   }
 }
 
-pub fn draw_bill(edit frame: Frame, app: App) {
-  evening = app.evening
+pub fn draw_bill(edit frame: Frame, game: Game) {
+  evening = game.app.evening
   draw_banner(edit frame, farewell(evening.stars(), evening.score()))
   for at, cookie in evening.cookies {
     row = 8 + at
@@ -88,7 +88,9 @@ pub fn draw_bill(edit frame: Frame, app: App) {
   frame.put(3, total_row - 1, "─".repeat(74), palette.faint)
   frame.put(3, total_row, stars(evening.stars()), palette.gold)
   frame.put(66, total_row, "Total {"{evening.score()}".pad_start(5)}", palette.strong)
-  if app.best_before is some(best) {
+  frame.put(3, total_row + 1, "Seed {game.app.seed}", palette.plain)
+  if game.tonight() is some(entry) and entry.is_replay { frame.append(", a replay", palette.plain) }
+  if game.previous_best() is some(best) {
     frame.put(58, total_row + 1, "Previous best {"{best}".pad_start(5)}", palette.faint)
   }
 

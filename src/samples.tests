@@ -1,6 +1,6 @@
 // Short ways to write weeks and fortunes in tests.
 import time { Date }
-import ./book { Entry, Sitting }
+import ./book { Book, Entry, Sitting }
 import ./cookie { Cookie, Earnings }
 import ./draft { Draft }
 import ./fortune { Fortune, Link, Prediction, Timing }
@@ -38,6 +38,12 @@ pub fn entry_of(run: Str, seed: Int, cookies: [Cookie] = []) -> Entry {
 // An evening that ended after one true fortune, with 100 points for each passerby that it missed.
 pub fn finished(run: Str, seed: Int, missed: u8) -> Entry {
   entry_of(run, seed, [missing(missed), :empty, :empty, :empty])
+}
+
+pub fn book_of(entries: [Entry]) -> Book {
+  var book = Book.new()
+  for entry in entries { book.put(entry) }
+  book
 }
 
 // A space ends a word, and "<" is Backspace.

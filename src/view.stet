@@ -1,8 +1,9 @@
-// Connects the keys and the clock to the app, and draws it.
+// Connects the keys and the clock to the game, and draws it.
+import time { Date }
 import extra/term_ui as ui
 import extra/tui { Event, Frame }
-import ./app { App }
 import ./evening { ticks_per_second }
+import ./game { Game }
 import ./pages
 import ./table_page
 
@@ -10,11 +11,11 @@ import ./table_page
 const page_columns = 80
 const page_rows = 24
 
-// This runs again after every key or timer, so it changes the app only inside a handler.
-pub fn show(edit app: App) {
+// This runs again after every key or timer, so it changes the game only inside a handler.
+pub fn show(edit game: Game, today: Date) {
   ui.with_size((columns, rows) => {
     if columns >= page_columns and rows >= page_rows {
-      play(edit app)
+      play(edit game, today)
     } else {
       // Some events would be cut off, so the game waits.
       ui.text("Make the window at least {page_columns} by {page_rows}, or press Q to quit.")
@@ -23,14 +24,14 @@ pub fn show(edit app: App) {
   })
 }
 
-fn play(edit app: App) {
-  ui.intercept_keys(event => handle(edit app, event))
-  if ui.every("clock", 1s / ticks_per_second) { app.tick() }
-  if app.has_quit { ui.quit() }
+fn play(edit game: Game, today: Date) {
+  ui.intercept_keys(event => handle(edit game, event, today))
+  if ui.every("clock", 1s / ticks_per_second) { game.tick() }
+  if game.app.has_quit { ui.quit() }
 
   ui.canvas((edit screen) => {
     var page = Frame.new((page_columns, page_rows))
-    draw(edit page, app)
+    draw(edit page, game)
     left = max(screen.columns - page_columns, 0) / 2
     top = max(screen.rows - page_rows, 0) / 2
     screen.put_frame(left, top, page)
@@ -38,21 +39,22 @@ fn play(edit app: App) {
   })
 }
 
-fn draw(edit frame: Frame, app: App) {
-  match app.page {
+fn draw(edit frame: Frame, game: Game) {
+  match game.app.page {
     :title => pages.draw_rules(edit frame, "Fortunes That Come True", "Enter start   Q quit")
-    :table => table_page.draw(edit frame, app)
+    :table => table_page.draw(edit frame, game.app)
     :paused => pages.draw_rules(edit frame, "The cookie will wait", "Enter resume   Q quit")
-    :bill => pages.draw_bill(edit frame, app)
+    :bill => pages.draw_bill(edit frame, game)
   }
 }
 
 // Returns false for the keys that the library looks after, such as Ctrl-C.
-fn handle(edit app: App, event: Event) -> Bool {
+fn handle(edit game: Game, event: Event, today: Date) -> Bool {
   match event {
-    :key(key, :plain) => app.press(key)
-    :key(:char('h'), :ctrl) => app.press(:backspace)  // Some terminals send this for Backspace.
-    :key(:char('u'), :ctrl) => app.clear_slip()
+    :key(key, :plain) => game.press(key, today)
+    // Some terminals send this for Backspace.
+    :key(:char('h'), :ctrl) => game.press(:backspace, today)
+    :key(:char('u'), :ctrl) => game.clear_slip()
     else => return false
   }
 

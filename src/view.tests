@@ -1,12 +1,15 @@
 // A Session runs the view with no terminal.
 import extra/tui { Frame }
+import ./app { App }
+import ./book { Book }
 import ./draft { sentence }
 import ./fortune { Fortune, Link }
+import ./journal { Journal }
 import ./onlooker { Sight, follows_rule, keys_by_rules, last_number, look_at, offers_on }
 import ./party { Person }
 import ./samples {
-  every_prediction, every_week_of, keys_with_every_word, main_words, read_aloud, typed, week_of,
-  will, will_never,
+  book_of, entry_of, every_prediction, every_week_of, finished, keys_with_every_word, main_words,
+  read_aloud, today, typed, week_of, will, will_never,
 }
 
 const backspace = "\x7f"
@@ -16,18 +19,22 @@ const ctrl_u = "\x15"
 const unfinished_news = "The cookie hardened before the fortune was finished. You lose a star."
 const blank_news = "The cookie hardened with no fortune inside. You lose a star."
 
-type Player { app: App, session: ui.Session }
+type Player { game: Game, session: ui.Session }
+
+fn Player.at_title(seed: Int, book: Book = Book.new()) -> Player {
+  Player { game: Game.new("now", seed, Journal.new(book)), session: ui.Session.new((80, 24)) }
+}
 
 // A player who has just left the title page.
 fn Player.new(seed: Int = 1) -> Player {
-  var player = Player { app: App.new(seed), session: ui.Session.new((80, 24)) }
+  var player = Player.at_title(seed)
   expect player.sees("Enter start")
   player.types("\r")
   player
 }
 
 fn Player.frame(edit self) -> Frame {
-  @session.render((edit provider) => with ui.View = edit provider { show(edit @app) })
+  @session.render((edit provider) => with ui.View = edit provider { show(edit @game, today) })
 }
 
 fn Player.sees(edit self, text: Str) -> Bool { @frame().text().contains(text) }
@@ -46,14 +53,14 @@ fn Player.waits(edit self, time: Duration) {
 
 // These two are quicker than `types` and `waits`, since they draw nothing.
 fn Player.jots(edit self, letters: Str) {
-  for letter in letters.chars { @app.press(:char(letter)) }
+  for letter in letters.chars { @game.press(:char(letter), today) }
 }
 
 fn Player.skips(edit self, time: Duration) {
-  for _ in 0..time.ms() / 100 { @app.tick() }
+  for _ in 0..time.ms() / 100 { @game.tick() }
 }
 
-fn Player.house_fortune(self) -> Text { sentence(@app.evening.party.house_fortune) }
+fn Player.house_fortune(self) -> Text { sentence(@game.app.evening.party.house_fortune) }
 
 test "the slip shows the fortune in full, and what it means" {
   var player = Player.new()
@@ -92,7 +99,7 @@ test "at every point of the longest fortune, a typo of any length stays inside t
     for _ in 0..12 {
       player.jots("x")
       frame = player.frame()
-      expect player.looks().slip == player.app.evening.draft.slip().written
+      expect player.looks().slip == player.game.app.evening.draft.slip().written
       expect frame.text().lines()[16..18].all(line => line.ends_with(" │"))
       expect frame.cursor is some((column, _)) and column < 79
     }
@@ -149,7 +156,7 @@ test "a typo or an unfinished fortune isn't served" {
   player.types("love\r")
   expect player.sees("\"love\" can't come next")
   player.types("{backspace}{backspace} b\r")
-  expect player.sees("isn't finished") and player.app.evening.served() is none
+  expect player.sees("isn't finished") and player.game.app.evening.served() is none
   player.types(ctrl_u)
   expect player.sees("│ you will  ") and not player.sees("isn't finished")
 }
@@ -230,13 +237,13 @@ test "time in which the program didn't run costs one tick, and isn't caught up" 
   var player = Player.new()
   player.waits(10s)
   player.session.advance(1h)
-  expect player.sees("80s") and player.app.evening.ticks_left == 799
+  expect player.sees("80s") and player.game.app.evening.ticks_left == 799
   player.waits(1s)
-  expect player.app.evening.ticks_left == 789
+  expect player.game.app.evening.ticks_left == 789
 }
 
 test "the clock doesn't start until the title page is left" {
-  var player = Player { app: App.new(1), session: ui.Session.new((80, 24)) }
+  var player = Player.at_title(1)
   player.waits(2s)
   expect not player.sees("Gus")
   player.types("\r")
@@ -253,7 +260,7 @@ test "the rules say what each word of timing means" {
 
 test "the title page and the pause show all of the rules, with nothing cut off" {
   (keys, hints) = each(("", "Enter start   Q quit"), ("\r{escape}", "Enter resume   Q quit"))
-  var player = Player { app: App.new(7), session: ui.Session.new((80, 24)) }
+  var player = Player.at_title(7)
   _ = player.frame()
   player.types(keys)
   expect player.frame().text().lines()[7..].map(line => Text(line.trim())) == [
@@ -349,7 +356,7 @@ test "q is a letter at the table, and quits from the pause" {
 
 test "a whole evening ends in the bill, and another can follow" {
   var player = Player.new()
-  first_party = player.app.evening.party
+  first_party = player.game.app.evening.party
   for _ in 0..8 {
     player.types("{player.house_fortune()}\r")
     player.waits(3s)
@@ -359,7 +366,7 @@ test "a whole evening ends in the bill, and another can follow" {
   expect player.sees("Total  4020") and player.sees("never be doubted")
   player.types("\r")
   expect player.sees("Table 1 of 8") and player.sees("Score     0")
-  expect player.app.evening.party != first_party
+  expect player.game.app.evening.party != first_party
 
   for _ in 0..3 {
     player.types("s u s\r")
@@ -395,13 +402,13 @@ test "the largest table shows everyone's whole week" (seed: Int) {
   var player = Player.new(seed)
   for _ in 0..7 {
     player.jots(player.house_fortune())
-    player.app.press(:enter)
+    player.game.press(:enter, today)
     player.skips(3s)
-    player.app.press(:enter)
+    player.game.press(:enter, today)
   }
 
   expect player.sees("Table 8 of 8")
-  party = player.app.evening.party
+  party = player.game.app.evening.party
   rows = player.frame().text().lines().map(line => line.replace(" ", ""))
   for person in party.diners + party.passersby {
     days = person.week.days.map(events => events.map(omen => omen.name).join(""))
@@ -414,12 +421,12 @@ test "no keys upset the score or the stars" (seed: Int, picks: List<u8>) {
   var player = Player.new(seed)
   for pick in picks.first_items(40) {
     match pick % 8 {
-      0 => for _ in 0..30 { player.app.tick() }
+      0 => for _ in 0..30 { player.game.tick() }
       1 => player.types("{player.house_fortune()}\r")
       else => player.types(keys[pick / 8 % keys.size])
     }
 
-    evening = player.app.evening
+    evening = player.game.app.evening
     expect 0 <= evening.stars() <= 3 and 0 <= evening.score() <= 590 * evening.cookies.size
   }
 }
@@ -451,7 +458,7 @@ test "each evening uses the next seed, and the bill remembers the best" {
   var seed = each(1, Int.max_value())
   var player = Player.new(seed)
   for (tables_won, best) in [(1, ""), (0, "390"), (2, "390"), (0, "780")] {
-    expect player.app.evening.party == App.new(seed).evening.party
+    expect player.game.app.evening.party == App.new(seed).evening.party
     for course in 0..tables_won + 3 {
       player.jots(if course < tables_won { player.house_fortune() } else { "s u s" })
       player.types("\r")
@@ -474,7 +481,7 @@ test "either code for Backspace erases" {
 // Reads the table's page, which has to show just the party that's judged, each in the right group.
 fn Player.looks(edit self) -> Sight {
   sight = look_at(@frame().text())
-  party = @app.evening.party
+  party = @game.app.evening.party
   expect sight.diners.map(row => Person { name: row.name, week: row.week }) == party.diners
   expect sight.passersby.map(row => Person { name: row.name, week: row.week }) == party.passersby
   sight
@@ -483,13 +490,13 @@ fn Player.looks(edit self) -> Sight {
 test "the week plays out a day at a time, and each mark waits for its day" {
   var player = Player.new()
   player.types("hear\r")
-  for today, name in [
+  for days_past, name in [
     "Monday", "Tuesday", "Wednesday", "Thursday", "Friday", "Saturday", "Sunday",
   ] {
     expect player.sees("The week goes by… {name}")
     sight = player.looks()
     for row in sight.diners + sight.passersby {
-      has_heard = row.week.days[..today].any(events => events.has(:hear))
+      has_heard = row.week.days[..days_past].any(events => events.has(:hear))
       expect row.mark == if has_heard { "✓" } else { "" }
     }
 
@@ -599,7 +606,7 @@ fn Player.words_for(self, aim: Aim) -> Text {
   match aim {
     :safe(pick) => {
       safe = every_prediction().filter(prediction => {
-        @app.evening.party.diners.all(diner => prediction.judge(diner.week).is_true)
+        @game.app.evening.party.diners.all(diner => prediction.judge(diner.week).is_true)
       })
 
       sentence(Fortune { first: safe[pick % safe.size] })
@@ -638,7 +645,7 @@ fn Player.plays(edit self, turn: Turn) -> Int? {
 
   @types("\t")
   house = @looks()
-  expect read_aloud(house.slip) == @app.evening.party.house_fortune
+  expect read_aloud(house.slip) == @game.app.evening.party.house_fortune
   expect house.reward(0) == 100 * house.passersby.size
   expect (house.diners + house.passersby).all(row => row.mark == house.mark_due(row))
   expect (house.score, house.stars) == (after.score, after.stars)
@@ -692,4 +699,50 @@ test "an evening with every kind of cookie goes as the screen says" {
     Turn { aim: :house, ticks: 10 },
   ])
   expect player.sees("(an empty cookie)") and player.sees("★☆☆")
+}
+
+// Serves each of these, and then false fortunes until the bill comes.
+fn Player.plays_out(edit self, fortunes: [Str]) {
+  var served = 0
+  while not @sees("Total") {
+    @types("{fortunes.get(served) else "s an n s"}\r")
+    @skips(3s)
+    @types("\r")
+    served += 1
+  }
+}
+
+// The rows that aren't blank, with one space between their words.
+fn Player.rows(edit self) -> List<Text> {
+  @frame().text().lines().map(line => line.words().list().join(" ")).filter(row => row != "")
+}
+
+test "the bill shows the seed, and leaves its own evening out of the previous best" {
+  var player = Player.new(7)
+  player.plays_out(["f", "l b f"])
+  expect player.rows().has("☆☆☆ Total 580") and player.rows().has("Seed 7")
+  expect not player.sees("Previous best")
+}
+
+test "the bill says if it's a replay, whose score is never the best" {
+  var player = Player.at_title(7, book_of([finished("earlier", 7, 2)]))
+  player.types("\r")
+  player.plays_out(["k b l", "l b f", "b b h"])
+  expect player.sees("Total  1270") and player.rows().has("Seed 7, a replay Previous best 200")
+  player.types("\r")
+  player.plays_out([])
+  expect player.rows().has("Seed 8 Previous best 200")
+}
+
+test "an evening goes in with its first table, and each cookie as it's served" {
+  var player = Player.at_title(7)
+  player.waits(1s)
+  expect player.game.journal.book.entries.is_empty()
+  player.types("\r")
+  expect player.game.journal.book.entries == [entry_of("now", 7)]
+  player.skips(90s)
+  expect player.game.journal.book.entries == [entry_of("now", 7, [:empty])]
+  player.skips(3s)
+  player.types("\rl b f\r")
+  expect player.game.tonight()?.score() == 390
 }

@@ -1,0 +1,47 @@
+// The evening in play, and the book that it goes into. There are no ports here.
+import time { Date }
+import extra/tui { Key }
+import ./app { App }
+import ./book { Entry, Sitting }
+import ./journal { Journal }
+
+pub type Game {
+  // This is different each time that the program starts.
+  run: Text,
+  pub readonly app: App,
+  pub journal: Journal,
+}
+
+pub fn Game.new(run: Str, seed: Int, take journal: Journal) -> Game {
+  Game { run, app: App.new(seed), journal }
+}
+
+pub fn Game.sitting(self) -> Sitting { Sitting { run: @run, seed: @app.seed } }
+
+// What the book says of this evening, which isn't in it until its first table is shown.
+pub fn Game.tonight(self) -> Entry? { @journal.book.entry(@sitting()) }
+
+pub fn Game.previous_best(self) -> Int? { @journal.book.best(leaving_out: @sitting()) }
+
+pub fn Game.tick(edit self) {
+  served = @app.evening.cookies.size
+  @app.tick()
+  if @app.evening.cookies.size > served { @record_cookies() }
+}
+
+pub fn Game.press(edit self, key: Key, today: Date) {
+  (page, served) = (@app.page, @app.evening.cookies.size)
+  @app.press(key)
+  match (page, @app.page) {
+    (:title | :bill, :table) => @journal.record(Entry { sitting: @sitting(), date: today })
+    (:table, :bill) => @journal.refresh()
+    else => if @app.evening.cookies.size > served { @record_cookies() }
+  }
+}
+
+fn Game.record_cookies(edit self) {
+  entry = @tonight() else panic("an evening is in the book from its first table")
+  @journal.record(Entry { ..entry, cookies: @app.evening.cookies })
+}
+
+pub fn Game.clear_slip(edit self) { @app.clear_slip() }
