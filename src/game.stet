@@ -23,6 +23,12 @@ pub fn Game.tonight(self) -> Entry? { @journal.book.entry(@sitting()) }
 
 pub fn Game.previous_best(self) -> Int? { @journal.book.best(leaving_out: @sitting()) }
 
+// Whether the page has to say "Not saved".
+pub fn Game.warns(self) -> Bool {
+  if @app.page is :title | :paused or @app.evening.served() is none { return false }
+  not (@journal.is_saved and @tonight() is some(entry) and entry.cookies == @app.evening.cookies)
+}
+
 pub fn Game.tick(edit self) {
   served = @app.evening.cookies.size
   @app.tick()

@@ -37,6 +37,16 @@ fn draw_banner(edit frame: Frame, text: Str) {
   frame.put(30, 4, "{rule}╯", palette.faint)
 }
 
+pub fn draw_title(edit frame: Frame, can_save: Bool) {
+  draw_rules(edit frame, "Fortunes That Come True", "Enter start   Q quit")
+  if not can_save {
+    frame.put(3, 6, "Your book can't be opened, so nothing will be saved.", palette.bad)
+  }
+}
+
+// This goes beside the keys of a verdict or the bill.
+pub fn draw_warning(edit frame: Frame) { frame.put(70, keys_row, "Not saved", palette.bad) }
+
 // This is also the pause page, since it hides the weeks.
 pub fn draw_rules(edit frame: Frame, banner: Str, keys: Str) {
   draw_banner(edit frame, banner)

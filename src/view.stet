@@ -4,6 +4,7 @@ import extra/term_ui as ui
 import extra/tui { Event, Frame }
 import ./evening { ticks_per_second }
 import ./game { Game }
+import ./journal { Journal }
 import ./pages
 import ./table_page
 
@@ -11,11 +12,12 @@ import ./table_page
 const page_columns = 80
 const page_rows = 24
 
-// This runs again after every key or timer, so it changes the game only inside a handler.
-pub fn show(edit game: Game, today: Date) {
+// This runs again after every key or timer, so it changes the game only inside a handler. `save`
+// is called there too, so that nothing is seen before it has been saved.
+pub fn show(edit game: Game, today: Date, save: fn(edit Journal)) {
   ui.with_size((columns, rows) => {
     if columns >= page_columns and rows >= page_rows {
-      play(edit game, today)
+      play(edit game, today, save)
     } else {
       // Some events would be cut off, so the game waits.
       ui.text("Make the window at least {page_columns} by {page_rows}, or press Q to quit.")
@@ -24,9 +26,18 @@ pub fn show(edit game: Game, today: Date) {
   })
 }
 
-fn play(edit game: Game, today: Date) {
-  ui.intercept_keys(event => handle(edit game, event, today))
-  if ui.every("clock", 1s / ticks_per_second) { game.tick() }
+fn play(edit game: Game, today: Date, save: fn(edit Journal)) {
+  ui.intercept_keys(event => {
+    is_taken = handle(edit game, event, today)
+    save(edit game.journal)
+    is_taken
+  })
+
+  if ui.every("clock", 1s / ticks_per_second) {
+    game.tick()
+    save(edit game.journal)
+  }
+
   if game.app.has_quit { ui.quit() }
 
   ui.canvas((edit screen) => {
@@ -41,11 +52,13 @@ fn play(edit game: Game, today: Date) {
 
 fn draw(edit frame: Frame, game: Game) {
   match game.app.page {
-    :title => pages.draw_rules(edit frame, "Fortunes That Come True", "Enter start   Q quit")
+    :title => pages.draw_title(edit frame, game.journal.has_file)
     :table => table_page.draw(edit frame, game.app)
     :paused => pages.draw_rules(edit frame, "The cookie will wait", "Enter resume   Q quit")
     :bill => pages.draw_bill(edit frame, game)
   }
+
+  if game.warns() { pages.draw_warning(edit frame) }
 }
 
 // Returns false for the keys that the library looks after, such as Ctrl-C.

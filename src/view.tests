@@ -33,8 +33,17 @@ fn Player.new(seed: Int = 1) -> Player {
   player
 }
 
+// The book stays in memory, and every save succeeds.
+fn pretend_to_save(edit journal: Journal) {
+  if not journal.is_due { return }
+  journal.file_was_read(journal.book.value)
+  journal.file_was_written(journal.book.value)
+}
+
 fn Player.frame(edit self) -> Frame {
-  @session.render((edit provider) => with ui.View = edit provider { show(edit @game, today) })
+  @session.render((edit provider) => with ui.View = edit provider {
+    show(edit @game, today, (edit journal) => pretend_to_save(edit journal))
+  })
 }
 
 fn Player.sees(edit self, text: Str) -> Bool { @frame().text().contains(text) }
@@ -58,6 +67,7 @@ fn Player.jots(edit self, letters: Str) {
 
 fn Player.skips(edit self, time: Duration) {
   for _ in 0..time.ms() / 100 { @game.tick() }
+  pretend_to_save(edit @game.journal)
 }
 
 fn Player.house_fortune(self) -> Text { sentence(@game.app.evening.party.house_fortune) }

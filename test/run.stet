@@ -3,7 +3,8 @@ import settings
 import ./seat { Seat }
 
 fn main() {
-  var seat = Seat.new(settings.program("PROGRAM") else panic("PROGRAM isn't set"))
+  program = settings.text("PROGRAM") else panic("PROGRAM isn't set")
+  var seat = Seat.new("{program} --book book")
   seat.wait_for("Enter start")
   seat.press("\r")
   seat.wait_for("Table 1 of 8")

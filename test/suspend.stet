@@ -10,7 +10,7 @@ const early_ticks = 200ms
 
 fn main() {
   // Only a shell with job control lets a program stop.
-  job = `set -m; "$PROGRAM"; echo back at the shell; read line; fg`
+  job = `set -m; "$PROGRAM" --book book; echo back at the shell; read line; fg`
   var seat = Seat.new(exec.any_shell("sh", job))
   seat.wait_for("Enter start")
   start = Clock.monotonic()

@@ -1,0 +1,53 @@
+// Plays the real main on a simulated machine, where several games can share a disk.
+import extra/tui
+import server/scenarios { HostProcess, becomes_true, start_command }
+
+// This is false of everyone.
+pub const never_true = "s an n s"
+
+pub data Running { process: HostProcess }
+
+pub fn Running.new(arguments: Str) -> Running {
+  game = Running { process: start_command(arguments, has_terminal: true) }
+  game.press("", "Enter start")
+  game
+}
+
+pub fn Running.screen(self) -> Text {
+  var pane = tui.Pane.new(80, 24, 0)
+  _ = pane.push(@process.terminal_output().bytes)
+  pane.frame(0).text()
+}
+
+pub fn Running.shows(self, text: Str) -> Bool { @screen().contains(text) }
+
+// The rows that aren't blank, with one space between their words.
+pub fn Running.rows(self) -> List<Text> {
+  @screen().lines().map(line => line.words().list().join(" ")).filter(row => row != "")
+}
+
+// Types the keys, and waits for the screen to show the text.
+pub fn Running.press(self, keys: Str, expected: Str) {
+  @process.type_text(keys)
+  if not becomes_true(10s, () => @shows(expected)) { panic("no {expected} in {@screen()}") }
+}
+
+// Waits for the verdict.
+pub fn Running.serve(self, fortune: Str) { @press("{fortune}\r", "Tab see") }
+
+pub fn Running.next_table(self) { @press("\r", "Next word") }
+
+// From the title page, serves these and then three false fortunes, and waits for the bill.
+pub fn Running.play_evening(self, fortunes: [Str]) {
+  for at in 0..fortunes.size + 3 {
+    @next_table()
+    @serve(fortunes.get(at) else never_true)
+  }
+
+  @press("\r", "Total")
+}
+
+pub fn Running.quit(self) {
+  @process.type_text("q")
+  expect @process.wait_for_exit(1s) == 0
+}
