@@ -4,12 +4,15 @@ import extra/tui { Key }
 import ./app { App }
 import ./book { Entry, Sitting }
 import ./journal { Journal }
+import ./reader { Reader }
 
 pub type Game {
   // This is different each time that the program starts.
   run: Text,
   pub readonly app: App,
   pub journal: Journal,
+  // The book opens over the title page or the bill.
+  pub readonly reader: Reader? = none,
 }
 
 pub fn Game.new(run: Str, seed: Int, take journal: Journal) -> Game {
@@ -25,6 +28,7 @@ pub fn Game.previous_best(self) -> Int? { @journal.book.best(leaving_out: @sitti
 
 // Whether the page has to say "Not saved".
 pub fn Game.warns(self) -> Bool {
+  if @reader is not none { return false }
   if @app.page is :title | :paused or @app.evening.served() is none { return false }
   not (@journal.is_saved and @tonight() is some(entry) and entry.cookies == @app.evening.cookies)
 }
@@ -36,6 +40,26 @@ pub fn Game.tick(edit self) {
 }
 
 pub fn Game.press(edit self, key: Key, today: Date) {
+  if @reader is not none {
+    @press_in_book(key)
+  } else if @app.page is :title | :bill and key is :char('b' | 'B') {
+    @reader = Reader.new()
+    @journal.refresh()
+  } else {
+    @press_in_evening(key, today)
+  }
+}
+
+fn Game.press_in_book(edit self, key: Key) {
+  edit reader = @reader else return
+  match key {
+    :char('q' | 'Q') => @app.press(key)
+    :escape if reader.opened is none => @reader = none
+    else => reader.press(key, @journal.book.value)
+  }
+}
+
+fn Game.press_in_evening(edit self, key: Key, today: Date) {
   (page, served) = (@app.page, @app.evening.cookies.size)
   @app.press(key)
   match (page, @app.page) {

@@ -1,6 +1,6 @@
 // The pages around the game: the rules, and the bill at the end of an evening.
 import extra/tui { Frame }
-import ./cookie { points_per_passerby, seconds_to_harden }
+import ./cookie { Cookie, points_per_passerby, seconds_to_harden }
 import ./draft { Phrase, sentence }
 import ./evening { starting_stars }
 import ./game { Game }
@@ -9,7 +9,7 @@ import ./party { menu }
 import ./slip
 import ./table_page { stars }
 
-const keys_row = 23
+pub const keys_row = 23
 
 const cookie_art: [Str; 5] = [
   "     ▄▄███████▄▄",
@@ -38,7 +38,7 @@ fn draw_banner(edit frame: Frame, text: Str) {
 }
 
 pub fn draw_title(edit frame: Frame, can_save: Bool) {
-  draw_rules(edit frame, "Fortunes That Come True", "Enter start   Q quit")
+  draw_rules(edit frame, "Fortunes That Come True", "Enter start   B book   Q quit")
   if not can_save {
     frame.put(3, 6, "Your book can't be opened, so nothing will be saved.", palette.bad)
   }
@@ -85,14 +85,7 @@ fn draw_shorthand(edit frame: Frame, top: Int) {
 pub fn draw_bill(edit frame: Frame, game: Game) {
   evening = game.app.evening
   draw_banner(edit frame, farewell(evening.stars(), evening.score()))
-  for at, cookie in evening.cookies {
-    row = 8 + at
-    mark = if cookie.costs_a_star() { "✗" } else { "✓" }
-    text = if cookie.fortune() is some(fortune) { sentence(fortune) } else { "(an empty cookie)" }
-    frame.put(3, row, mark, palette.for_truth(not cookie.costs_a_star()))
-    frame.put(5, row, tui.truncate(text, 66), palette.plain)
-    frame.put(72, row, "{cookie.points()}".pad_start(5), palette.plain)
-  }
+  for at, cookie in evening.cookies { draw_cookie(edit frame, 8 + at, cookie, width: 66) }
 
   total_row = 9 + evening.cookies.size
   frame.put(3, total_row - 1, "─".repeat(74), palette.faint)
@@ -104,7 +97,16 @@ pub fn draw_bill(edit frame: Frame, game: Game) {
     frame.put(58, total_row + 1, "Previous best {"{best}".pad_start(5)}", palette.faint)
   }
 
-  frame.put(1, keys_row, "Enter another evening   Q quit", palette.faint)
+  frame.put(1, keys_row, "Enter another evening   B book   Q quit", palette.faint)
+}
+
+// The fortune is cut short if it's longer than `width`.
+pub fn draw_cookie(edit frame: Frame, row: Int, cookie: Cookie, width: Size) {
+  mark = if cookie.costs_a_star() { "✗" } else { "✓" }
+  text = if cookie.fortune() is some(fortune) { sentence(fortune) } else { "(an empty cookie)" }
+  frame.put(3, row, mark, palette.for_truth(not cookie.costs_a_star()))
+  frame.put(5, row, tui.truncate(text, width), palette.plain)
+  frame.put(72, row, "{cookie.points()}".pad_start(5), palette.plain)
 }
 
 // A flawless evening earns 3,300 points, and up to 720 more for time.

@@ -2,6 +2,7 @@
 import time { Date }
 import extra/term_ui as ui
 import extra/tui { Event, Frame }
+import ./book_pages
 import ./evening { ticks_per_second }
 import ./game { Game }
 import ./journal { Journal }
@@ -51,6 +52,10 @@ fn play(edit game: Game, today: Date, save: fn(edit Journal)) {
 }
 
 fn draw(edit frame: Frame, game: Game) {
+  if game.reader is some(reader) {
+    return book_pages.draw(edit frame, reader, game.journal.book.value)
+  }
+
   match game.app.page {
     :title => pages.draw_title(edit frame, game.journal.has_file)
     :table => table_page.draw(edit frame, game.app)

@@ -1,74 +1,16 @@
-// A Session runs the view with no terminal.
-import extra/tui { Frame }
 import ./app { App }
-import ./book { Book }
 import ./draft { sentence }
 import ./fortune { Fortune, Link }
-import ./journal { Journal }
 import ./onlooker { Sight, follows_rule, keys_by_rules, last_number, look_at, offers_on }
 import ./party { Person }
+import ./player { Player, backspace, ctrl_u, escape }
 import ./samples {
   book_of, entry_of, every_prediction, every_week_of, finished, keys_with_every_word, main_words,
   read_aloud, today, typed, week_of, will, will_never,
 }
 
-const backspace = "\x7f"
-const escape = "\x1b"
-const ctrl_u = "\x15"
-
 const unfinished_news = "The cookie hardened before the fortune was finished. You lose a star."
 const blank_news = "The cookie hardened with no fortune inside. You lose a star."
-
-type Player { game: Game, session: ui.Session }
-
-fn Player.at_title(seed: Int, book: Book = Book.new()) -> Player {
-  Player { game: Game.new("now", seed, Journal.new(book)), session: ui.Session.new((80, 24)) }
-}
-
-// A player who has just left the title page.
-fn Player.new(seed: Int = 1) -> Player {
-  var player = Player.at_title(seed)
-  expect player.sees("Enter start")
-  player.types("\r")
-  player
-}
-
-// The book stays in memory, and every save succeeds.
-fn pretend_to_save(edit journal: Journal) {
-  if not journal.is_due { return }
-  journal.file_was_read(journal.book.value)
-  journal.file_was_written(journal.book.value)
-}
-
-fn Player.frame(edit self) -> Frame {
-  @session.render((edit provider) => with ui.View = edit provider {
-    show(edit @game, today, (edit journal) => pretend_to_save(edit journal))
-  })
-}
-
-fn Player.sees(edit self, text: Str) -> Bool { @frame().text().contains(text) }
-
-fn Player.types(edit self, keys: Str) {
-  @session.send_keys(keys, uses_alt: false)
-  _ = @frame()
-}
-
-fn Player.waits(edit self, time: Duration) {
-  for _ in 0..time.ms() / 100 {
-    @session.advance(100ms)
-    _ = @frame()
-  }
-}
-
-// These two are quicker than `types` and `waits`, since they draw nothing.
-fn Player.jots(edit self, letters: Str) {
-  for letter in letters.chars { @game.press(:char(letter), today) }
-}
-
-fn Player.skips(edit self, time: Duration) {
-  for _ in 0..time.ms() / 100 { @game.tick() }
-  pretend_to_save(edit @game.journal)
-}
 
 fn Player.house_fortune(self) -> Text { sentence(@game.app.evening.party.house_fortune) }
 
@@ -269,7 +211,8 @@ test "the rules say what each word of timing means" {
 }
 
 test "the title page and the pause show all of the rules, with nothing cut off" {
-  (keys, hints) = each(("", "Enter start   Q quit"), ("\r{escape}", "Enter resume   Q quit"))
+  (keys, hints) =
+    each(("", "Enter start   B book   Q quit"), ("\r{escape}", "Enter resume   Q quit"))
   var player = Player.at_title(7)
   _ = player.frame()
   player.types(keys)
@@ -709,22 +652,6 @@ test "an evening with every kind of cookie goes as the screen says" {
     Turn { aim: :house, ticks: 10 },
   ])
   expect player.sees("(an empty cookie)") and player.sees("★☆☆")
-}
-
-// Serves each of these, and then false fortunes until the bill comes.
-fn Player.plays_out(edit self, fortunes: [Str]) {
-  var served = 0
-  while not @sees("Total") {
-    @types("{fortunes.get(served) else "s an n s"}\r")
-    @skips(3s)
-    @types("\r")
-    served += 1
-  }
-}
-
-// The rows that aren't blank, with one space between their words.
-fn Player.rows(edit self) -> List<Text> {
-  @frame().text().lines().map(line => line.words().list().join(" ")).filter(row => row != "")
 }
 
 test "the bill shows the seed, and leaves its own evening out of the previous best" {

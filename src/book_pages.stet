@@ -1,0 +1,94 @@
+// The pages of the book: its evenings, and the cookies of one of them.
+import extra/tui { Frame, Style }
+import ./book { Book, Entry }
+import ./pages { draw_cookie, keys_row }
+import ./palette
+import ./party { menu }
+import ./reader { Reader, entry_on, rows_shown }
+import ./table_page { stars }
+
+const list_top = 4
+
+pub fn draw(edit frame: Frame, reader: Reader, book: Book) {
+  frame.put(1, 0, "Your book of evenings", palette.gold)
+  if book.best() is some(best) {
+    frame.put(61, 0, "Best score {"{best}".pad_start(5)}", palette.strong)
+  }
+
+  if reader.evening(book) is some(entry) {
+    draw_cookies(edit frame, entry, reader.course)
+  } else {
+    draw_evenings(edit frame, reader, book)
+  }
+}
+
+fn draw_evenings(edit frame: Frame, reader: Reader, book: Book) {
+  count = book.entries.size
+  if count == 0 {
+    frame.put(3, list_top, "The book has no evenings yet.", palette.plain)
+    return frame.put(1, keys_row, "Esc back   Q quit", palette.faint)
+  }
+
+  draw_columns(edit frame, list_top - 1)
+  for line in 0..rows_shown {
+    row = reader.top + line
+    entry = entry_on(row, book) else break
+    if row == reader.row { draw_pointer(edit frame, list_top + line) }
+    style = if row == reader.row { palette.strong } else { palette.plain }
+    draw_evening(edit frame, list_top + line, entry, style)
+  }
+
+  if count > rows_shown {
+    shown = "Showing {reader.top + 1} to {min(reader.top + rows_shown, count)} of {count}"
+    frame.put(3, list_top + rows_shown, shown, palette.faint)
+  }
+
+  frame.put(1, keys_row, "Up/Down choose   Enter open   Esc back   Q quit", palette.faint)
+}
+
+fn draw_pointer(edit frame: Frame, row: Int) { frame.put(1, row, ">", palette.gold) }
+
+fn draw_columns(edit frame: Frame, row: Int) {
+  frame.put(3, row, "Date                       Seed  Stars  Score  Solved", palette.faint)
+}
+
+// There's room for the longest seed, and for both remarks.
+fn draw_evening(edit frame: Frame, row: Int, entry: Entry, style: Style) {
+  frame.put(3, row, "{entry.date} {"{entry.sitting.seed}".pad_start(20)}", style)
+  frame.put(36, row, stars(entry.stars()), palette.gold)
+  frame.put(43, row, "{entry.score()}".pad_start(5), style)
+  frame.put(50, row, "{entry.solved_count()} of {entry.cookies.size}", style)
+  frame.put(58, row, remarks(entry.is_finished(), entry.is_replay), style)
+}
+
+table remarks(is_finished: Bool, is_replay: Bool) -> Str {
+  true  | false => ""
+  true  | true  => "replay"
+  false | false => "unfinished"
+  false | true  => "unfinished replay"
+}
+
+fn draw_cookies(edit frame: Frame, entry: Entry, chosen: Int) {
+  draw_columns(edit frame, list_top - 1)
+  draw_evening(edit frame, list_top, entry, palette.plain)
+
+  top = list_top + 4
+  if entry.cookies.is_empty() {
+    frame.put(3, top, "No cookies were served.", palette.plain)
+    return frame.put(1, keys_row, "Esc back   Q quit", palette.faint)
+  }
+
+  frame.put(5, top - 1, "Fortune", palette.faint)
+  frame.put(58, top - 1, "Missed       Points", palette.faint)
+  for course, cookie in entry.cookies {
+    draw_cookie(edit frame, top + course, cookie, width: 52)
+    if cookie is :right(_, earnings) {
+      frame.put(58, top + course, "{earnings.missed} of {menu[course].passersby}", palette.plain)
+    }
+
+    if entry.is_solved(course) { frame.put(66, top + course, "solved", palette.good) }
+  }
+
+  draw_pointer(edit frame, top + chosen)
+  frame.put(1, keys_row, "Up/Down choose   Esc back   Q quit", palette.faint)
+}
