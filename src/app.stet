@@ -7,10 +7,10 @@ import ./fortune { Fortune }
 import ./week { days_in_week }
 
 // Once a cookie is served, the week plays out at this pace.
-const ticks_per_day = 3
-const ticks_to_reveal = days_in_week * ticks_per_day
+pub const ticks_per_day = 3
+pub const ticks_to_reveal = days_in_week * ticks_per_day
 
-type RevealTicks = Int where 0 <= it <= ticks_to_reveal
+pub type RevealTicks = Int where 0 <= it <= ticks_to_reveal
 
 pub type Page = title | table | paused | bill
 
@@ -195,18 +195,9 @@ fn App.leave_table(edit self) {
 }
 
 fn App.write(edit self, key: Key) {
-  match key {
-    :char(' ') | :tab => @evening.draft.end_word()
-    :char(letter) if letter is 'a'..='z' | 'A'..='Z' => {
-      @evening.draft.type_letter(letter.lower_ascii())
-    }
-    :backspace => @evening.draft.erase()
-    :enter => {
-      @evening.serve()
-      @was_refused = @evening.served() is none
-    }
-    else => {}
-  }
+  if key is not :enter { return @evening.draft.press(key) }
+  @evening.serve()
+  @was_refused = @evening.served() is none
 }
 
 pub fn App.clear_slip(edit self) {

@@ -3,6 +3,7 @@
 // A fortune is a row of phrases. Each has a keyword, which may be followed by fillers that are
 // always the same, as in "meet" and "a stranger". A word can be cut short, and fillers can be left
 // out, so "l b m" is the same as "you will lose something before you meet a stranger".
+import extra/tui { Key }
 import ./fortune { Fortune, Link, Prediction, Timing }
 import ./week { Omen }
 
@@ -178,6 +179,15 @@ pub fn Draft.erase(edit self) {
   if @letters.pop() is not none { return }
   _ = @phrases.pop()
   @owed = words_of(if @phrases.last() is some(phrase) { phrase.fillers() } else { opening })
+}
+
+pub fn Draft.press(edit self, key: Key) {
+  match key {
+    :char(' ') | :tab => @end_word()
+    :char(letter) if letter is 'a'..='z' | 'A'..='Z' => @type_letter(letter.lower_ascii())
+    :backspace => @erase()
+    else => {}
+  }
 }
 
 // What the slip shows. `written` ends at the cursor, and `suggested` is the rest of its phrase.

@@ -1,4 +1,6 @@
+import crc
 import ./draft { sentence }
+import ./party { deal_again }
 import ./samples { typed }
 
 // Nothing can happen on an earlier day than its own first one.
@@ -68,4 +70,34 @@ test "a table can't be skipped, or served twice" {
   evening.write(impossible)
   evening.write(sentence(evening.party.house_fortune))
   expect evening.score() == 0 and evening.stars() == 2
+}
+
+test "each of an evening's tables can be dealt again from its seed" (seed: Int) {
+  var evening = Evening.new(seed)
+  for course in 0..8 {
+    expect deal_again(seed, course) == evening.party
+    evening.write(sentence(evening.party.house_fortune))
+    evening.next_table()
+  }
+}
+
+// If this fails, the evenings in everyone's books would be practiced at other tables.
+test "seeds deal what they dealt before there was a book" {
+  var checksum: u32 = 0
+  for seed in [0, 1, 7, 20, 999_999, -1, Int.max_value(), Int.min_value()] {
+    var evening = Evening.new(seed)
+    for _ in 0..8 {
+      party = evening.party
+      for person in party.diners + party.passersby {
+        days = person.week.days.map(events => events.map(omen => omen.name).join(" "))
+        checksum = crc.crc32(checksum, "{person.name}: {days.join(",")}")
+      }
+
+      checksum = crc.crc32(checksum, sentence(party.house_fortune))
+      evening.write(sentence(party.house_fortune))
+      evening.next_table()
+    }
+  }
+
+  expect checksum == 4_059_692_449
 }

@@ -81,6 +81,14 @@ pub const menu = [
   Recipe { diners: 5, passersby: 5, omens: 8, events: 8, forms: 8, has_and: true },
 ]
 
+// The table at this position on the menu, as the evening with this seed deals it. The book keeps
+// only seeds, so what a seed deals mustn't ever change.
+pub fn deal_again(seed: Int, course: Size) -> Party {
+  var rng = random.new(seed)
+  for recipe in menu[..course] { _ = deal(recipe, edit rng) }
+  deal(menu[course], edit rng)
+}
+
 // This keeps trying, so a recipe has to be one that some weeks can suit.
 pub fn deal(recipe: Recipe, edit rng: Rng) -> Party {
   loop {

@@ -8,7 +8,7 @@ import ./palette
 import ./party { Party, Person, menu }
 import ./slip
 import ./timeline { Reading }
-import ./week { Omen }
+import ./week { Omen, days_in_week }
 
 const weeks_top = 2
 const slip_top = 15
@@ -19,15 +19,36 @@ const keys_row = 23
 const clock_width = 57
 const hurry_seconds = 15
 
+// All that's drawn below the clock.
+data Scene {
+  party: read Party,
+  draft: read Draft,
+  was_refused: Bool,
+  served: Cookie?,
+  days_revealed: Int,
+  shows_house: Bool,
+}
+
 pub fn draw(edit frame: Frame, app: App) {
   evening = app.evening
   draw_header(edit frame, app)
   draw_clock(edit frame, evening)
-  if evening.served() is some(cookie) {
-    draw_served(edit frame, app, cookie)
+  draw_scene(edit frame, Scene {
+    party: evening.party,
+    draft: evening.draft,
+    was_refused: app.was_refused,
+    served: evening.served(),
+    days_revealed: app.days_revealed(),
+    shows_house: app.shows_house,
+  })
+}
+
+fn draw_scene(edit frame: Frame, scene: Scene) {
+  if scene.served is some(cookie) {
+    draw_served(edit frame, scene, cookie)
   } else {
-    draw_weeks(edit frame, evening.party, evening.draft.omens(), none)
-    draw_draft(edit frame, evening.draft, app.was_refused)
+    draw_weeks(edit frame, scene.party, scene.draft.omens(), none)
+    draw_draft(edit frame, scene.draft, scene.was_refused)
   }
 }
 
@@ -112,12 +133,12 @@ fn draw_draft(edit frame: Frame, draft: Draft, was_refused: Bool) {
   frame.put(1, keys_row, keys, palette.faint)
 }
 
-fn draw_served(edit frame: Frame, app: App, cookie: Cookie) {
-  party = app.evening.party
-  as_left = app.evening.draft.slip()
-  shown = if app.shows_house { party.house_fortune } else { cookie.fortune() }
+fn draw_served(edit frame: Frame, scene: Scene, cookie: Cookie) {
+  party = scene.party
+  as_left = scene.draft.slip()
+  shown = if scene.shows_house { party.house_fortune } else { cookie.fortune() }
   if shown is some(fortune) {
-    draw_weeks(edit frame, party, fortune.omens(), Reading { fortune, days: app.days_revealed() })
+    draw_weeks(edit frame, party, fortune.omens(), Reading { fortune, days: scene.days_revealed })
     _ = slip.draw(
       edit frame,
       slip_top,
@@ -131,17 +152,17 @@ fn draw_served(edit frame: Frame, app: App, cookie: Cookie) {
     _ = slip.draw(edit frame, slip_top, kept, palette.faint)
   }
 
-  if not app.is_revealed() {
+  if scene.days_revealed < days_in_week {
     news = if cookie is :empty {
       "Time's up!"
     } else {
-      "The week goes by… {timeline.day_names[app.days_revealed()]}"
+      "The week goes by… {timeline.day_names[scene.days_revealed]}"
     }
 
     return frame.put(1, advice_row, news, palette.gold)
   }
 
-  if app.shows_house {
+  if scene.shows_house {
     frame.put(3, slip_top, " The house's fortune ", palette.gold)
     frame.put(1, advice_row, "This one fits every diner, and none of the passersby.", palette.gold)
     frame.put(1, keys_row, "Enter go on   Tab see your cookie", palette.faint)
