@@ -90,5 +90,5 @@ fn draw_cookies(edit frame: Frame, entry: Entry, chosen: Int) {
   }
 
   draw_pointer(edit frame, top + chosen)
-  frame.put(1, keys_row, "Up/Down choose   Esc back   Q quit", palette.faint)
+  frame.put(1, keys_row, "Up/Down choose   Enter practice   Esc back   Q quit", palette.faint)
 }

@@ -4,6 +4,7 @@ import extra/tui { Key }
 import ./app { App }
 import ./book { Entry, Sitting }
 import ./journal { Journal }
+import ./practice { Practice }
 import ./reader { Reader }
 
 pub type Game {
@@ -13,6 +14,8 @@ pub type Game {
   pub journal: Journal,
   // The book opens over the title page or the bill.
   pub readonly reader: Reader? = none,
+  // A practice table is laid over the book.
+  pub readonly practice: Practice? = none,
 }
 
 pub fn Game.new(run: Str, seed: Int, take journal: Journal) -> Game {
@@ -28,19 +31,26 @@ pub fn Game.previous_best(self) -> Int? { @journal.book.best(leaving_out: @sitti
 
 // Whether the page has to say "Not saved".
 pub fn Game.warns(self) -> Bool {
+  if @practice is some(practice) {
+    return practice.served is not none and not practice.shows_rules and not @journal.is_saved
+  }
+
   if @reader is not none { return false }
   if @app.page is :title | :paused or @app.evening.served() is none { return false }
   not (@journal.is_saved and @tonight() is some(entry) and entry.cookies == @app.evening.cookies)
 }
 
 pub fn Game.tick(edit self) {
+  if edit @practice is some(practice) { return practice.tick() }
   served = @app.evening.cookies.size
   @app.tick()
   if @app.evening.cookies.size > served { @record_cookies() }
 }
 
 pub fn Game.press(edit self, key: Key, today: Date) {
-  if @reader is not none {
+  if @practice is not none {
+    @press_in_practice(key)
+  } else if @reader is not none {
     @press_in_book(key)
   } else if @app.page is :title | :bill and key is :char('b' | 'B') {
     @reader = Reader.new()
@@ -55,7 +65,26 @@ fn Game.press_in_book(edit self, key: Key) {
   match key {
     :char('q' | 'Q') => @app.press(key)
     :escape if reader.opened is none => @reader = none
+    :enter if reader.evening(@journal.book.value) is some(entry) => {
+      if reader.course < entry.cookies.size {
+        @practice = Practice.new(entry.sitting, reader.course)
+      }
+    }
     else => reader.press(key, @journal.book.value)
+  }
+}
+
+fn Game.press_in_practice(edit self, key: Key) {
+  edit practice = @practice else return
+  if key is :escape and not practice.shows_rules {
+    @practice = none
+    return
+  }
+
+  was_solved = practice.is_solved()
+  practice.press(key)
+  if practice.is_solved() and not was_solved {
+    @journal.record_solved(practice.sitting, practice.course)
   }
 }
 
@@ -74,4 +103,11 @@ fn Game.record_cookies(edit self) {
   @journal.record(Entry { ..entry, cookies: @app.evening.cookies })
 }
 
-pub fn Game.clear_slip(edit self) { @app.clear_slip() }
+pub fn Game.clear_slip(edit self) {
+  if edit @practice is some(practice) { practice.clear_slip() } else { @app.clear_slip() }
+}
+
+// A key that means nothing to the game still closes the rules.
+pub fn Game.press_other_key(edit self) {
+  if edit @practice is some(practice) { practice.hide_rules() }
+}

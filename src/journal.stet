@@ -28,6 +28,12 @@ pub fn Journal.record(edit self, news: Entry) {
   @refresh()
 }
 
+pub fn Journal.record_solved(edit self, sitting: Sitting, course: Size) {
+  var entry = @book.entry(sitting) else panic("only the book's evenings are practiced")
+  if not entry.is_solved(course) { entry.mastered.push(course) }
+  @record(entry)
+}
+
 // Asks for what other games have saved, and for another try at what this one hasn't.
 pub fn Journal.refresh(edit self) { @is_due = @has_file }
 

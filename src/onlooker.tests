@@ -32,6 +32,9 @@ pub fn look_at(screen: Str) -> Sight {
   }
 }
 
+// A practice table has no score, stars or clock to read.
+pub fn look_at_practice(screen: Str) -> Sight { look_at("0\n0\n{screen.lines()[2..].join("\n")}") }
+
 pub fn last_number(line: Str) -> Int {
   line.words().last()?.to_int() else panic("no number ends: {line}")
 }

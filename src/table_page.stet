@@ -4,8 +4,10 @@ import ./app { App }
 import ./cookie { Cookie, points_per_passerby }
 import ./draft { Draft, Slip, sentence }
 import ./evening { Evening, starting_stars, ticks_to_harden }
+import ./fortune { Fortune }
 import ./palette
 import ./party { Party, Person, menu }
+import ./practice { Practice }
 import ./slip
 import ./timeline { Reading }
 import ./week { Omen, days_in_week }
@@ -19,8 +21,25 @@ const keys_row = 23
 const clock_width = 57
 const hurry_seconds = 15
 
+type Mode = evening | practice
+
+table writing_keys(mode: Mode) -> Str {
+  :evening  => "Space finish word   Enter serve   Backspace erase   Ctrl-U clear   Esc pause"
+  :practice => "Space end word  Enter serve  Backspace erase  Ctrl-U clear  ? rules  Esc back"
+}
+
+const practice_keys = "? rules   Esc back"
+
+fn verdict_keys(mode: Mode, other_fortune: Str) -> Text {
+  match mode {
+    :evening => "Enter go on   Tab see {other_fortune}"
+    :practice => "Enter edit   Tab see {other_fortune}   {practice_keys}"
+  }
+}
+
 // All that's drawn below the clock.
 data Scene {
+  mode: Mode,
   party: read Party,
   draft: read Draft,
   was_refused: Bool,
@@ -34,6 +53,7 @@ pub fn draw(edit frame: Frame, app: App) {
   draw_header(edit frame, app)
   draw_clock(edit frame, evening)
   draw_scene(edit frame, Scene {
+    mode: :evening,
     party: evening.party,
     draft: evening.draft,
     was_refused: app.was_refused,
@@ -43,21 +63,40 @@ pub fn draw(edit frame: Frame, app: App) {
   })
 }
 
+pub fn draw_practice(edit frame: Frame, practice: Practice) {
+  draw_title(edit frame, practice.course)
+  frame.put(71, 0, "Practice", palette.strong)
+  draw_scene(edit frame, Scene {
+    mode: :practice,
+    party: practice.party,
+    draft: practice.draft,
+    was_refused: practice.was_refused,
+    served: practice.served,
+    days_revealed: practice.days_revealed(),
+    shows_house: practice.shows_house,
+  })
+}
+
 fn draw_scene(edit frame: Frame, scene: Scene) {
   if scene.served is some(cookie) {
     draw_served(edit frame, scene, cookie)
   } else {
     draw_weeks(edit frame, scene.party, scene.draft.omens(), none)
     draw_draft(edit frame, scene.draft, scene.was_refused)
+    frame.put(1, keys_row, writing_keys(scene.mode), palette.faint)
   }
 }
 
 pub fn stars(count: Int) -> Text { "★".repeat(count) + "☆".repeat(starting_stars - count) }
 
+fn draw_title(edit frame: Frame, course: Int) {
+  frame.put(1, 0, "Fortunes That Come True", palette.gold)
+  frame.put(39, 0, "Table {course + 1} of {menu.size}", palette.plain)
+}
+
 fn draw_header(edit frame: Frame, app: App) {
   standing = app.standing()
-  frame.put(1, 0, "Fortunes That Come True", palette.gold)
-  frame.put(39, 0, "Table {app.evening.course + 1} of {menu.size}", palette.plain)
+  draw_title(edit frame, app.evening.course)
   frame.put(58, 0, stars(standing.stars), palette.gold)
   frame.put(68, 0, "Score {"{standing.score}".pad_start(5)}", palette.strong)
 }
@@ -128,9 +167,6 @@ fn draw_draft(edit frame: Frame, draft: Draft, was_refused: Bool) {
   if choices.is_empty() {
     frame.append("  none, since the slip is full", palette.faint)
   }
-
-  keys = "Space finish word   Enter serve   Backspace erase   Ctrl-U clear   Esc pause"
-  frame.put(1, keys_row, keys, palette.faint)
 }
 
 fn draw_served(edit frame: Frame, scene: Scene, cookie: Cookie) {
@@ -159,17 +195,22 @@ fn draw_served(edit frame: Frame, scene: Scene, cookie: Cookie) {
       "The week goes by… {timeline.day_names[scene.days_revealed]}"
     }
 
+    if scene.mode is :practice { frame.put(1, keys_row, practice_keys, palette.faint) }
     return frame.put(1, advice_row, news, palette.gold)
   }
 
   if scene.shows_house {
     frame.put(3, slip_top, " The house's fortune ", palette.gold)
     frame.put(1, advice_row, "This one fits every diner, and none of the passersby.", palette.gold)
-    frame.put(1, keys_row, "Enter go on   Tab see your cookie", palette.faint)
+    frame.put(1, keys_row, verdict_keys(scene.mode, "your cookie"), palette.faint)
   } else {
-    news = outcome(cookie, party, as_left)
+    news = match scene.mode {
+      :evening => outcome(cookie, party, as_left)
+      :practice => practice_outcome(cookie, party)
+    }
+
     frame.put(1, advice_row, news, palette.for_truth(not cookie.costs_a_star()))
-    frame.put(1, keys_row, "Enter go on   Tab see the house's fortune", palette.faint)
+    frame.put(1, keys_row, verdict_keys(scene.mode, "the house's fortune"), palette.faint)
   }
 }
 
@@ -180,9 +221,8 @@ fn outcome(cookie: Cookie, party: Party, as_left: Slip) -> Text {
     }
     :empty => "The cookie hardened with no fortune inside. You lose a star."
     :wrong(fortune) => {
-      unlucky = party.diners.first_where(diner => not fortune.fits(diner.week))
-        else panic("a wrong fortune fails a diner")
-      "Of course {unlucky.name} gets the cookie, and it doesn't come true. You lose a star."
+      name = unlucky_diner(fortune, party)
+      "Of course {name} gets the cookie, and it doesn't come true. You lose a star."
     }
     :right(_, earnings) if earnings.missed == 0 => {
       "It comes true, but so it does for everyone outside. No points."
@@ -194,4 +234,20 @@ fn outcome(cookie: Cookie, party: Party, as_left: Slip) -> Text {
       "{praise} {missed}: {sum} = {cookie.points()}"
     }
   }
+}
+
+fn practice_outcome(cookie: Cookie, party: Party) -> Text {
+  match cookie {
+    :empty => panic("a cookie doesn't harden in practice")
+    :wrong(fortune) => "It doesn't come true for {unlucky_diner(fortune, party)}."
+    :right(_, earnings) => {
+      praise = if cookie.solves(party.passersby.size) { "Solved!" } else { "It comes true!" }
+      "{praise} False for {earnings.missed} of {party.passersby.size} passersby."
+    }
+  }
+}
+
+fn unlucky_diner(fortune: Fortune, party: Party) -> Text {
+  party.diners.first_where(diner => not fortune.fits(diner.week))?.name
+    else panic("a wrong fortune fails a diner")
 }

@@ -52,18 +52,28 @@ fn play(edit game: Game, today: Date, save: fn(edit Journal)) {
 }
 
 fn draw(edit frame: Frame, game: Game) {
-  if game.reader is some(reader) {
-    return book_pages.draw(edit frame, reader, game.journal.book.value)
+  if game.practice is some(practice) {
+    if practice.shows_rules {
+      pages.draw_rules(edit frame, "There's no clock in practice", "Any key back to the table")
+    } else {
+      table_page.draw_practice(edit frame, practice)
+    }
+  } else if game.reader is some(reader) {
+    book_pages.draw(edit frame, reader, game.journal.book.value)
+  } else {
+    draw_evening(edit frame, game)
   }
 
+  if game.warns() { pages.draw_warning(edit frame) }
+}
+
+fn draw_evening(edit frame: Frame, game: Game) {
   match game.app.page {
     :title => pages.draw_title(edit frame, game.journal.has_file)
     :table => table_page.draw(edit frame, game.app)
     :paused => pages.draw_rules(edit frame, "The cookie will wait", "Enter resume   Q quit")
     :bill => pages.draw_bill(edit frame, game)
   }
-
-  if game.warns() { pages.draw_warning(edit frame) }
 }
 
 // Returns false for the keys that the library looks after, such as Ctrl-C.
@@ -73,6 +83,10 @@ fn handle(edit game: Game, event: Event, today: Date) -> Bool {
     // Some terminals send this for Backspace.
     :key(:char('h'), :ctrl) => game.press(:backspace, today)
     :key(:char('u'), :ctrl) => game.clear_slip()
+    :key(_, _) => {
+      game.press_other_key()
+      return false
+    }
     else => return false
   }
 

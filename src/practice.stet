@@ -1,0 +1,62 @@
+// A table from the book, laid again with no clock, stars or score.
+import extra/tui { Key }
+import ./app { RevealTicks, ticks_per_day, ticks_to_reveal }
+import ./book { Sitting }
+import ./cookie { Cookie, bake }
+import ./draft { Draft }
+import ./party { Party, deal_again }
+
+pub type Practice {
+  pub readonly sitting: Sitting,
+  pub readonly course: Size,
+  pub readonly party: Party,
+  pub readonly draft: Draft = Draft.new(),
+  // Enter was the last key, and the slip didn't hold a whole fortune.
+  pub readonly was_refused: Bool = false,
+  // The latest try, until the player takes it back to edit.
+  pub readonly served: Cookie? = none,
+  reveal_ticks: RevealTicks = 0,
+  pub readonly shows_house: Bool = false,
+  pub readonly shows_rules: Bool = false,
+}
+
+pub fn Practice.new(sitting: Sitting, course: Size) -> Practice {
+  Practice { sitting, course, party: deal_again(sitting.seed, course) }
+}
+
+pub fn Practice.days_revealed(self) -> Int { @reveal_ticks / ticks_per_day }
+
+pub fn Practice.is_solved(self) -> Bool {
+  @served is some(cookie) and cookie.solves(@party.passersby.size)
+}
+
+pub fn Practice.tick(edit self) {
+  if @served is none or @shows_rules { return }
+  if @reveal_ticks < ticks_to_reveal { @reveal_ticks += 1 }
+}
+
+pub fn Practice.press(edit self, key: Key) {
+  if @shows_rules { return @hide_rules() }
+  @was_refused = false
+  if key is :char('?') {
+    @shows_rules = true
+  } else if @served is none {
+    if key is :enter { @serve() } else { @draft.press(key) }
+  } else if @reveal_ticks == ticks_to_reveal {
+    if key is :tab { @shows_house = not @shows_house }
+    if key is :enter { (@served, @reveal_ticks, @shows_house) = (none, 0, false) }
+  }
+}
+
+fn Practice.serve(edit self) {
+  if @draft.fortune() is some(fortune) { @served = bake(fortune, @party, 0) }
+  @was_refused = @served is none
+}
+
+pub fn Practice.clear_slip(edit self) {
+  if @shows_rules { return @hide_rules() }
+  @was_refused = false
+  if @served is none { @draft = Draft.new() }
+}
+
+pub fn Practice.hide_rules(edit self) { @shows_rules = false }
