@@ -1,4 +1,6 @@
+import sim
 import system { FakeDisk }
+import tasks
 import ./book { Entry }
 import ./cookie { Cookie }
 import ./samples { entry_of, finished, missing }
@@ -107,4 +109,42 @@ test "if the book is removed, this run's evenings go into a new one" {
   journal.refresh()
   shelf().sync(edit journal)
   expect saved_entries() == [Entry { ..finished("b", 7, 3), is_replay: true }]
+}
+
+// Begins an evening of seed 30 and serves a cookie. Returns whether that was said to be saved.
+fn play_a_table(run: Str) -> Bool {
+  var journal = opened()
+  save(edit journal, entry_of(run, 30))
+  save(edit journal, entry_of(run, 30, [missing(1)]))
+  journal.is_saved
+}
+
+test "in whatever order three games save, each is kept, and only the first isn't a replay" {
+  are_saved = simulate(only: [], () => tasks.map_index(3, at => play_a_table("{at}")))
+  expect are_saved == [true, true, true]
+  expect saved_entries().map(entry => (entry.is_replay, entry.cookies.size))
+    == [(false, 1), (true, 1), (true, 1)]
+}
+
+test "whatever the disk does, a cookie that's said to be saved outlasts a power cut" {
+  var journal = opened()
+  save(edit journal, finished("earlier", 1, 1))
+  are_saved = simulate(() => tasks.map_index(2, at => play_a_table("{at}")))
+  Disk.restart(Sim.below(9))
+  entries = saved_entries()
+  expect entries[0] == finished("earlier", 1, 1)
+  for at, is_saved in are_saved {
+    expect not is_saved
+      or entries.any(entry => entry.sitting.run == "{at}" and entry.cookies == [missing(1)])
+  }
+}
+
+test "a power cut at any point of a save leaves the old book or the new" {
+  var journal = opened()
+  save(edit journal, entry_of("a", 1))
+  Disk.power_loss_after = each(0..12)
+  save(edit journal, finished("a", 1, 1))
+  Disk.restart(each(0..10))
+  expect saved_entries() == [finished("a", 1, 1)]
+    or (not journal.is_saved and saved_entries() == [entry_of("a", 1)])
 }

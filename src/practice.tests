@@ -16,7 +16,8 @@ fn practicing() -> Player {
 fn Player.looks(edit self) -> Sight { look_at_practice(@frame().text()) }
 
 fn Player.tries(edit self, keys: Str) {
-  @types("{keys}\r")
+  @jots(keys)
+  @types("\r")
   @skips(3s)
 }
 
@@ -124,11 +125,13 @@ test "each table is practiced as it was dealt, and judged as the screen says" (
     expect player.sees("doesn't come true") == (sight.reward(0) is none)
     expect player.entries()[0].is_solved(course) == (sight.reward(0) == 100 * sight.passersby.size)
 
-    player.types("\r{ctrl_u}{house[course]}\r{escape}{down}")
+    player.types("\r{ctrl_u}")
+    player.jots(house[course])
+    player.types("\r{escape}{down}")
     expect player.entries()[0].solved_count() == course + 1
   }
 
-  player.types("{escape}")
-  player.types("{escape}")
+  player.types(escape)
+  player.types(escape)
   expect player.rows() == bill and player.entries()[0].score() == 0
 }

@@ -1,10 +1,12 @@
 // Runs the real main on a simulated machine, and looks at what it saves.
+import tasks
 import time
-import server/scenarios { read_file_bytes, set_disk_fault }
+import server/scenarios { power_loss, read_file_bytes, set_disk_fault, wait }
 import ./book { Entry }
 import ./book_file
 import ./main
 import ./running { Running, never_true }
+import ./samples { typed }
 
 fn at_home(scene: fn()) {
   scenarios.run(main.main, autostart: false, settings: ["HOME=/home/me"], scene)
@@ -78,5 +80,55 @@ test "if saving fails, the verdict and the bill say so, and the book keeps what 
     game.serve(never_true)
     expect not game.shows("Not saved")
     expect entries_in(usual_book).map(entry => entry.cookies.size) == [4, 1]
+  })
+}
+
+// Each game has its own seed, and its own first cookie.
+const rivals: [(Int, Str); 2] = [(7, "f"), (8, never_true)]
+
+test "whatever fails as two games save at once, a verdict with no warning stays in the book"
+    with scenarios {
+  set_time_limit(120s)
+  at_home(() => {
+    earlier = Running("--seed 1")
+    earlier.next_table()
+    earlier.serve(never_true)
+    earlier.process.signal(:kill)
+    kept = entries_in(usual_book)
+
+    games = rivals.map(rival => Running("--seed {rival.0}"))
+    simulate(() => {
+      for at, game in games { game.process.type_text("\r{rivals[at].1}\r") }
+      wait(1s)
+    })
+
+    // This is what each player saw last, even of a game that has been killed.
+    was_promised = games.map(game => game.shows("The week goes by") and not game.shows("Not saved"))
+    power_loss()
+    entries = entries_in(usual_book)
+    expect entries.first_items(1) == kept
+    for at, (seed, keys) in rivals {
+      mine = entries.filter(entry => entry.sitting.seed == seed)
+      expect mine.size <= 1 and mine.all(entry => not entry.is_replay)
+      if was_promised[at] {
+        expect mine is [entry]
+          and entry.cookies.map(cookie => cookie.fortune()) == [typed(keys).fortune()]
+      }
+    }
+  })
+}
+
+test "of three games that begin one seed at once, all are kept and just one isn't a replay"
+    with scenarios {
+  set_time_limit(120s)
+  at_home(() => {
+    games = List.filled_by(3, _ => Running("--seed 30"))
+    simulate(only: [], () => {
+      _ = tasks.map_index(3, at => games[at].serve("\r{never_true}"))
+    })
+
+    expect games.all(game => not game.shows("Not saved"))
+    expect entries_in(usual_book).map(entry => (entry.is_replay, entry.cookies.size))
+      == [(false, 1), (true, 1), (true, 1)]
   })
 }
