@@ -48,8 +48,27 @@ pub fn Entry.solved_count(self) -> Int {
   count
 }
 
+// Whether this is the same evening as `earlier`, with nothing taken back.
+pub spec fn Entry.keeps(self, earlier: Entry) -> Bool {
+  @sitting == earlier.sitting
+    and @date == earlier.date
+    and @is_replay == earlier.is_replay
+    and @cookies.size >= earlier.cookies.size
+    and @cookies[..earlier.cookies.size] == earlier.cookies
+    and every course in earlier.mastered { @mastered.has(course) }
+}
+
+// Whether it can set the best score.
+spec fn Entry.counts(self) -> Bool {
+  not @is_replay and (@cookies.size == 8 or @cookies.count(cookie => cookie.costs_a_star()) == 3)
+}
+
 // Either may be the more recent, since another game can practice an evening that's still going on.
 fn Entry.catch_up(edit self, news: Entry) {
+  claim @keeps(old self)
+  claim @cookies == old @cookies or @cookies == news.cookies
+  claim if news.keeps(old self) { @cookies == news.cookies }
+
   if news.cookies.first_items(@cookies.size) == @cookies { @cookies = news.cookies }
   for course in news.mastered { @mastered.push_unique(course) }
 }
@@ -61,6 +80,19 @@ pub Book is Bytes { is_saved = true }
 
 pub fn Book.new() -> Book { Book {} }
 
+// Whether every evening of `earlier` is still in its place, with nothing taken back.
+pub spec fn Book.keeps(self, earlier: Book) -> Bool {
+  @entries.size >= earlier.entries.size
+    and every at in 0..earlier.entries.size { @entries[at].keeps(earlier.entries[at]) }
+}
+
+// Whether the two have the same evenings and cookies, and so the same scores, stars and best.
+pub spec fn Book.scores_as(self, other: Book) -> Bool {
+  @entries.size == other.entries.size and every at in 0..@entries.size {
+    @entries[at] == Entry { ..other.entries[at], mastered: @entries[at].mastered }
+  }
+}
+
 pub fn Book.find(self, sitting: Sitting) -> Int? {
   @entries.find_last_where(entry => entry.sitting == sitting)
 }
@@ -69,12 +101,51 @@ pub fn Book.entry(self, sitting: Sitting) -> Entry? { @entries[try @find(sitting
 
 // Adds an evening, or else whatever is new about it. Nothing that's in the book is taken back.
 pub fn Book.put(edit self, news: Entry) {
+  claim @keeps(old self)
+
+  // The news is in the book afterwards.
+  claim @entry(news.sitting) is some(kept)
+    and (every course in news.mastered { kept.mastered.has(course) })
+    and if (old self).entry(news.sitting) is some(was) and news.keeps(was) {
+      kept.cookies == news.cookies
+    }
+
+  // No other evening changes.
+  claim every at, entry in old @entries {
+    if entry.sitting != news.sitting { @entries[at] == entry }
+  }
+
+  // A new evening goes in whole, and is a replay if its seed is there already.
+  claim if (old @entries).any(entry => entry.sitting == news.sitting) {
+    @entries.size == old @entries.size
+  } else {
+    @entries.size == old @entries.size + 1
+      and @entries.last() is some(added)
+      and added == Entry { ..news, is_replay: added.is_replay }
+      and added.is_replay
+        == (news.is_replay or any entry in old @entries { entry.sitting.seed == news.sitting.seed })
+  }
+
   if @find(news.sitting) is some(at) { return @entries[at].catch_up(news) }
   was_played = @entries.any(entry => entry.sitting.seed == news.sitting.seed)
   @entries.push(Entry { ..news, is_replay: news.is_replay or was_played })
 }
 
 pub fn Book.best(self, leaving_out: Sitting? = none) -> Int? {
+  claim (result is not none)
+    == any entry in @entries { entry.counts() and entry.sitting != leaving_out }
+  claim if result is some(score) {
+    any entry in @entries {
+      entry.counts() and entry.sitting != leaving_out and entry.score() == score
+    }
+  }
+
+  claim every entry in @entries {
+    if entry.counts() and entry.sitting != leaving_out {
+      result is some(score) and entry.score() <= score
+    }
+  }
+
   var best: Int? = none
   for entry in @entries {
     if entry.is_replay or not entry.is_finished() or entry.sitting == leaving_out { continue }
@@ -86,6 +157,10 @@ pub fn Book.best(self, leaving_out: Sitting? = none) -> Int? {
 
 // The first short seed from `start` on that isn't in the book, going round to 0 after the last.
 pub fn Book.fresh_seed(self, start: ShortSeed) -> ShortSeed? {
+  claim if result is some(seed) {
+    every entry in @entries { entry.sitting.seed != seed }
+  }
+
   played = Set.of(@entries.map(entry => entry.sitting.seed))
   for step in 0..short_seeds {
     seed = (start + step) % short_seeds

@@ -17,6 +17,27 @@ pub type Game {
   // A practice table is laid over the book.
   pub readonly practice: Practice? = none,
 }
+  // The book is never open, and no table is practiced, while an evening is under way.
+  claim if @reader is not none { @app.page is :title | :bill }
+  claim if @practice is not none { @reader is not none }
+
+// Whether no score or star differs, on the bill or in the book.
+spec fn Game.scores_as(self, other: Game) -> Bool {
+  identical(@app.evening, other.app.evening)
+    and @journal.book.value.scores_as(other.journal.book.value)
+}
+
+spec fn ticked(app: App) -> App {
+  var next = app
+  next.tick()
+  next
+}
+
+spec fn pressed(app: App, key: Key) -> App {
+  var next = app
+  next.press(key)
+  next
+}
 
 pub fn Game.new(run: Str, seed: Int, take journal: Journal) -> Game {
   Game { run, app: App.new(seed), journal }
@@ -41,6 +62,9 @@ pub fn Game.warns(self) -> Bool {
 }
 
 pub fn Game.tick(edit self) {
+  claim if old @reader is none { identical(@app, ticked(old @app)) }
+  claim if old @reader is not none { @scores_as(old self) }
+
   if edit @practice is some(practice) { return practice.tick() }
   served = @app.evening.cookies.size
   @app.tick()
@@ -48,6 +72,12 @@ pub fn Game.tick(edit self) {
 }
 
 pub fn Game.press(edit self, key: Key, today: Date) {
+  // The book takes no key from a table or a pause.
+  claim if old @app.page is :table | :paused { identical(@app, pressed(old @app, key)) }
+
+  // Nothing that's done in the book or in practice changes a score or a star.
+  claim if old @reader is not none { @scores_as(old self) }
+
   if @practice is not none {
     @press_in_practice(key)
   } else if @reader is not none {
@@ -61,6 +91,8 @@ pub fn Game.press(edit self, key: Key, today: Date) {
 }
 
 fn Game.press_in_book(edit self, key: Key) {
+  require @practice is none
+
   edit reader = @reader else return
   match key {
     :char('q' | 'Q') => @app.press(key)
@@ -89,6 +121,8 @@ fn Game.press_in_practice(edit self, key: Key) {
 }
 
 fn Game.press_in_evening(edit self, key: Key, today: Date) {
+  require @reader is none
+
   (page, served) = (@app.page, @app.evening.cookies.size)
   @app.press(key)
   match (page, @app.page) {
@@ -104,6 +138,8 @@ fn Game.record_cookies(edit self) {
 }
 
 pub fn Game.clear_slip(edit self) {
+  claim if old @reader is not none { @scores_as(old self) }
+
   if edit @practice is some(practice) { practice.clear_slip() } else { @app.clear_slip() }
 }
 

@@ -29,6 +29,9 @@ pub fn Journal.record(edit self, news: Entry) {
 }
 
 pub fn Journal.record_solved(edit self, sitting: Sitting, course: Size) {
+  claim @book.value.scores_as(old @book.value)
+  claim @book.entry(sitting) is some(solved) and solved.is_solved(course)
+
   var entry = @book.entry(sitting) else panic("only the book's evenings are practiced")
   if not entry.is_solved(course) { entry.mastered.push(course) }
   @record(entry)
@@ -39,6 +42,9 @@ pub fn Journal.refresh(edit self) { @is_due = @has_file }
 
 // The book that the file should hold, if it holds this one now.
 pub fn Journal.merged_into(self, take found: Book) -> Book {
+  // Nothing that any game has saved is lost.
+  claim result.keeps(old found)
+
   for entry in @book.entries {
     if @mine.has(entry.sitting) { found.put(entry) }
   }

@@ -2,7 +2,7 @@
 import extra/tui { Key }
 import ./app { RevealTicks, ticks_per_day, ticks_to_reveal }
 import ./book { Sitting }
-import ./cookie { Cookie, bake }
+import ./cookie { Cookie, bake, boldness, fits_every_diner }
 import ./draft { Draft }
 import ./party { Party, deal_again }
 
@@ -19,6 +19,17 @@ pub type Practice {
   pub readonly shows_house: Bool = false,
   pub readonly shows_rules: Bool = false,
 }
+  // A try is the fortune on the slip, judged as in an evening.
+  claim if @served is some(cookie) {
+    @draft.fortune() is some(fortune) and cookie == bake(fortune, @party, 0)
+  }
+
+  claim if @shows_house { @served is not none }
+
+  // The table stays as it was laid.
+  claim every pub method {
+    identical(@party, old @party) and @sitting == old @sitting and @course == old @course
+  }
 
 pub fn Practice.new(sitting: Sitting, course: Size) -> Practice {
   Practice { sitting, course, party: deal_again(sitting.seed, course) }
@@ -27,15 +38,32 @@ pub fn Practice.new(sitting: Sitting, course: Size) -> Practice {
 pub fn Practice.days_revealed(self) -> Int { @reveal_ticks / ticks_per_day }
 
 pub fn Practice.is_solved(self) -> Bool {
+  claim result
+    == (@served is not none
+      and @draft.fortune() is some(fortune)
+      and fits_every_diner(fortune, @party)
+      and boldness(fortune, @party) == @party.passersby.size)
+
   @served is some(cookie) and cookie.solves(@party.passersby.size)
 }
 
 pub fn Practice.tick(edit self) {
+  // Nothing hardens.
+  claim @served == old @served and identical(@draft, old @draft)
+
   if @served is none or @shows_rules { return }
   if @reveal_ticks < ticks_to_reveal { @reveal_ticks += 1 }
 }
 
 pub fn Practice.press(edit self, key: Key) {
+  // Enter serves a whole fortune, and no other key serves anything.
+  claim if old @served is none and not old @shows_rules {
+    (@served is not none) == (key is :enter and (old @draft).fortune() is not none)
+  }
+
+  // The words that were served are the ones that come back.
+  claim if old @served is not none or @served is not none { identical(@draft, old @draft) }
+
   if @shows_rules { return @hide_rules() }
   @was_refused = false
   if key is :char('?') {
