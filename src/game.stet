@@ -126,6 +126,7 @@ fn Game.press_in_evening(edit self, key: Key, today: Date) {
   (page, served) = (@app.page, @app.evening.cookies.size)
   @app.press(key)
   match (page, @app.page) {
+    // allow(slow-guard): there are no cookies to count yet.
     (:title | :bill, :table) => @journal.record(Entry { sitting: @sitting(), date: today })
     (:table, :bill) => @journal.refresh()
     else => if @app.evening.cookies.size > served { @record_cookies() }
@@ -134,6 +135,8 @@ fn Game.press_in_evening(edit self, key: Key, today: Date) {
 
 fn Game.record_cookies(edit self) {
   entry = @tonight() else panic("an evening is in the book from its first table")
+
+  // allow(slow-guard): it counts at most eight cookies.
   @journal.record(Entry { ..entry, cookies: @app.evening.cookies })
 }
 

@@ -16,7 +16,7 @@ fn write_book() {
   date = Date { year: 2027, month: 1, day: 8 }
   var journal = Journal.new(Book.new())
   for seed in [long_seed] + List.filled_by(999, at => at) {
-    journal.record(Entry { sitting: Sitting { run: "earlier", seed }, date, cookies })
+    journal.record(Entry { sitting: Sitting { run: "earlier", seed }, date, cookies: copy cookies })
   }
 
   BookFile { path: "book" }.sync(edit journal)
