@@ -112,7 +112,9 @@ test "an empty cookie outlasts SIGKILL, and only its table can be practiced" wit
 
 test "an evening counts from its first table, and not from the title page" with scenarios {
   at_home(() => {
-    Running("--seed 21").quit()
+    idle = Running("--seed 21")
+    idle.process.type_text(each("q", "q\r", "bq"))
+    expect idle.process.wait_for_exit(1s) == 0
     expect read_file_bytes("/home/me/.local/share/fortunes/book") is none
     for _ in 0..2 {
       game = Running("--seed 21")
