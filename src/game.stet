@@ -148,5 +148,7 @@ pub fn Game.clear_slip(edit self) {
 
 // A key that means nothing to the game still closes the rules.
 pub fn Game.press_other_key(edit self) {
+  claim @scores_as(old self)
+
   if edit @practice is some(practice) { practice.hide_rules() }
 }

@@ -31,6 +31,11 @@ pub type Practice {
     identical(@party, old @party) and @sitting == old @sitting and @course == old @course
   }
 
+  // Nothing hardens, and a verdict's words can't be cleared.
+  claim every pub method except [press] {
+    @served == old @served and if @served is not none { identical(@draft, old @draft) }
+  }
+
 pub fn Practice.new(sitting: Sitting, course: Size) -> Practice {
   Practice { sitting, course, party: deal_again(sitting.seed, course) }
 }
@@ -48,8 +53,7 @@ pub fn Practice.is_solved(self) -> Bool {
 }
 
 pub fn Practice.tick(edit self) {
-  // Nothing hardens.
-  claim @served == old @served and identical(@draft, old @draft)
+  claim identical(@draft, old @draft)
 
   if @served is none or @shows_rules { return }
   if @reveal_ticks < ticks_to_reveal { @reveal_ticks += 1 }
