@@ -1,10 +1,10 @@
 # Notes
 
 ## Open questions about the spec
-- A first sitting that never reached the book, because nothing could be saved, leaves no trace. So a
-  later evening of that seed isn't a replay, and can set the best score. If it reaches the book late,
-  after another game has put the same seed in, the late one is the replay. Is that acceptable under
-  rule 10? The ticket's "already in the book" is followed.
+- Should striking an evening free its seed? The ticket doesn't say, and rule 10 is followed: a later
+  evening of a struck seed is a replay, and so is one that already was. Otherwise I could learn a
+  seed's tables, strike that evening and set the best score. The price is that a seed which a guest
+  played, or which one Enter too many began, can never set my best.
 
 ## Rules that must always hold
 1. Every table can be won: there's a fortune that I can type, which comes true for all its diners
@@ -19,11 +19,15 @@
 8. Any fortune typed in the shorthand that the game's own screens teach comes out on the slip as
    that fortune.
 9. Once I've seen a verdict without a warning, that cookie stays in the book as it was served, even
-   if the game is killed or another is running.
+   if the game is killed or another is running, until I strike its evening.
 10. The best score only comes from my first sitting at a seed, against the clock. Practice never
     changes a score or a star.
 11. A practice table is the one that I was dealt, and is judged as in an evening.
 12. A book that's damaged or unreadable, or a file that isn't a book, is left untouched.
+13. Only the evening that the question named is struck, and only by Y. Every other evening keeps its
+    cookies and solved tables.
+14. Once I've seen an evening go without a warning, it never comes back to the list, even if the game
+    is killed or another is running.
 
 ## Other rules
 - "Before" and "after" take any pair of occurrences. "Lose before meet" is true if some loss is on
@@ -65,10 +69,11 @@
 - Every table has a fortune of one omen that misses one passerby, and none that misses more.
 - Another evening uses the next seed, even if that has seven digits or makes a replay.
 - Without `--seed`, the seed is chosen at the start, from those of 0 to 999999 that the book doesn't
-  have. If it has them all, the evening is a replay.
+  have, even as a struck evening. If it has them all, the evening is a replay.
 - "Newest first" is the order in which evenings went into the book, whatever their dates. The date is
   in UTC if TZ names a zone that the machine doesn't have.
-- Other games' evenings are read whenever something is saved, at the bill, and when B opens the book.
+- Other games' evenings and strikes are read whenever something is saved, at the bill, and when B
+  opens the book. Until then, a list that's open still has an evening that another game has struck.
 - An empty file isn't a book, and nor is a folder, a pipe or a device. A book that has been edited
   counts as damaged.
 - If the book can't be opened at the start, or has no place because HOME isn't set, nothing is saved
@@ -77,8 +82,15 @@
   tried again whenever the book is next read, and the warning goes once all of it is in.
 - A save fails if another game holds the book for three seconds, if the book has been damaged since
   the start, or if the folder of a `--book` file is missing. The usual folder is made when needed.
-- If the book is removed during a run, the evenings that this run played or solved a table of go
-  into a new one.
+- If the book is removed during a run, the evenings that this run played, struck or solved a table of
+  go into a new one, and the struck ones stay struck.
+- A struck evening is crossed out and not erased: the file still has its cookies.
+- Ctrl-Z is one of the other keys at the question about a strike, so it keeps the evening and doesn't
+  suspend the game. Pasted text is no answer.
+- The list says "Not saved" only while a strike is waiting to be saved. A struck evening's bill says
+  "Struck" even then.
+- If another game strikes the evening that I'm practicing, the practice goes on. Once this game has
+  read of the strike, Esc goes back to the list.
 - In practice, a table is solved as the fortune is served, even if Esc cuts the week short. Enter
   brings the slip back just as it was typed, also from the house's fortune. Q is a letter there.
 - The key that closes the rules in practice does nothing else, and the week waits while they show.
