@@ -3,7 +3,7 @@ import system { FakeDisk }
 import tasks
 import ./book { Entry }
 import ./cookie { Cookie }
-import ./samples { entry_of, finished, missing }
+import ./samples { entry_of, finished, missing, old_book, today }
 
 with Fs, Disk, FileInfo, FileControl = FakeDisk.new()
 
@@ -23,6 +23,15 @@ test "any cookies are read back as they were saved" (seed: Int, cookies: [Cookie
   entry = Entry { ..entry_of("a", seed, cookies), mastered: [2] }
   save(edit journal, entry)
   expect journal.is_saved and saved_entries() == [entry]
+}
+
+test "a book that an earlier version saved opens with everything in it" {
+  Fs.files["book"] = old_book()
+  [first, replay] = saved_entries() else panic("it has two evenings")
+  expect [first, replay].all(entry => entry.sitting.seed == 7 and entry.date == today)
+  expect first.cookies.map(cookie => cookie.points()) == [190, 390, 0, 0, 0]
+  expect replay.cookies.map(cookie => cookie.points()) == [390]
+  expect first.mastered == [0] and not first.is_replay and replay.is_replay
 }
 
 test "a missing book is an empty one, and looking at it makes no file or folder" {

@@ -1,4 +1,5 @@
 // Short ways to write weeks and fortunes in tests.
+import codec
 import time { Date }
 import ./book { Book, Entry, Sitting }
 import ./cookie { Cookie, Earnings }
@@ -44,6 +45,23 @@ pub fn book_of(entries: [Entry]) -> Book {
   var book = Book.new()
   for entry in entries { book.put(entry) }
   book
+}
+
+const old_book_hex = [
+  "466f7274756e6573205468617420436f6d6520547275653a206120626f6f6b206f66206576656e696e67730a8a3b",
+  "52c781abeda2052b08430e6f298f62778c195a51820764e9ec582430613536333466322d316439622d343530382d",
+  "383066662d3130346535336464343061610765c2065582257fc090e083c408241f18b400c0aa38e082842717b318",
+  "5a01c2065582257fc090e083c408241f18b400c04c8982b20b241fc07bc7c0aa3882842717b3185a03c153c98225",
+  "7fc09083c408241f18b401c0cc75e083c408241f18b400c0cc75e0c153c982257fc09083c408241f18b401c0cc75",
+  "e083c408241f18b400c0cc75e0c153c982257fc09083c408241f18b401c0cc75e083c408241f18b400c0cc75e041",
+  "0000195a51820764e9ec582463313533383133312d656338622d346434392d613535332d32646539336466393034",
+  "64340761c2065582257fc090e083c408241f18b400c0844b82b20b241fc07bc7c04c8982842717b3185a034001",
+]
+
+// The game saved this before evenings could be struck. Seed 7 was played for 580 points, its first
+// table was solved in practice, and a replay was left after one cookie.
+pub fn old_book() -> List<u8> {
+  codec.from_hex(old_book_hex.join("")) else panic("it isn't hex")
 }
 
 // A space ends a word, and "<" is Backspace.
