@@ -23,6 +23,9 @@ pub data Entry {
   cookies: List<Cookie> = [],
   // The positions of the tables that have been solved in practice.
   mastered: List<Int> = [],
+  // A struck evening isn't listed. It's kept so that no other game can put it back, and so that its
+  // seed still makes a replay.
+  is_struck: Bool = false,
 }
   where cookies.size <= menu.size
     and cookies.count(cookie => cookie.costs_a_star()) <= starting_stars
@@ -53,6 +56,7 @@ pub spec fn Entry.keeps(self, earlier: Entry) -> Bool {
   @sitting == earlier.sitting
     and @date == earlier.date
     and @is_replay == earlier.is_replay
+    and (@is_struck or not earlier.is_struck)
     and @cookies.size >= earlier.cookies.size
     and @cookies[..earlier.cookies.size] == earlier.cookies
     and every course in earlier.mastered { @mastered.has(course) }
@@ -60,7 +64,9 @@ pub spec fn Entry.keeps(self, earlier: Entry) -> Bool {
 
 // Whether it can set the best score.
 spec fn Entry.counts(self) -> Bool {
-  not @is_replay and (@cookies.size == 8 or @cookies.count(cookie => cookie.costs_a_star()) == 3)
+  not @is_replay
+    and not @is_struck
+    and (@cookies.size == 8 or @cookies.count(cookie => cookie.costs_a_star()) == 3)
 }
 
 // Either may be the more recent, since another game can practice an evening that's still going on.
@@ -71,6 +77,7 @@ fn Entry.catch_up(edit self, news: Entry) {
 
   if news.cookies.first_items(@cookies.size) == @cookies { @cookies = news.cookies }
   for course in news.mastered { @mastered.push_unique(course) }
+  if news.is_struck { @is_struck = true }
 }
 
 // The oldest evening is first.
@@ -148,7 +155,8 @@ pub fn Book.best(self, leaving_out: Sitting? = none) -> Int? {
 
   var best: Int? = none
   for entry in @entries {
-    if entry.is_replay or not entry.is_finished() or entry.sitting == leaving_out { continue }
+    if entry.is_replay or entry.is_struck or not entry.is_finished() { continue }
+    if entry.sitting == leaving_out { continue }
     best = max(best else entry.score(), entry.score())
   }
 

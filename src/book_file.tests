@@ -3,7 +3,7 @@ import system { FakeDisk }
 import tasks
 import ./book { Entry }
 import ./cookie { Cookie }
-import ./samples { entry_of, finished, missing, old_book, today }
+import ./samples { entry_of, finished, missing, old_book, struck, today }
 
 with Fs, Disk, FileInfo, FileControl = FakeDisk.new()
 
@@ -13,6 +13,11 @@ fn opened() -> Journal { Journal.new(shelf().read()) }
 
 fn save(edit journal: Journal, entry: Entry) {
   journal.record(entry)
+  shelf().sync(edit journal)
+}
+
+fn strike(edit journal: Journal, entry: Entry) {
+  journal.strike(entry.sitting)
   shelf().sync(edit journal)
 }
 
@@ -32,6 +37,7 @@ test "a book that an earlier version saved opens with everything in it" {
   expect first.cookies.map(cookie => cookie.points()) == [190, 390, 0, 0, 0]
   expect replay.cookies.map(cookie => cookie.points()) == [390]
   expect first.mastered == [0] and not first.is_replay and replay.is_replay
+  expect not first.is_struck and not replay.is_struck
 }
 
 test "a missing book is an empty one, and looking at it makes no file or folder" {
@@ -156,4 +162,50 @@ test "a power cut at any point of a save leaves the old book or the new" {
   Disk.restart(each(0..10))
   expect saved_entries() == [finished("a", 1, 1)]
     or (not journal.is_saved and saved_entries() == [entry_of("a", 1)])
+}
+
+test "a strike is kept when the book is removed, and goes into the new one" {
+  var earlier = opened()
+  save(edit earlier, finished("a", 7, 1))
+  var journal = opened()
+  strike(edit journal, finished("a", 7, 1))
+  io.remove("book")
+  journal.refresh()
+  shelf().sync(edit journal)
+  save(edit earlier, entry_of("a", 8))
+  expect saved_entries() == [struck(finished("a", 7, 1)), entry_of("a", 8)]
+}
+
+test "in whatever order games strike, play and practice one evening, it alone ends up struck" {
+  (doomed, other) = (entry_of("a", 1, [:empty]), Entry { ..finished("a", 2, 1), mastered: [0] })
+  var first = opened()
+  save(edit first, doomed)
+  save(edit first, other)
+  are_saved = simulate(only: [], () => tasks.map_index(4, at => {
+    var journal = opened()
+    match at {
+      0 => journal.record(entry_of("a", 1, [:empty, missing(1)]))
+      1 => journal.record_solved(doomed.sitting, 0)
+      else => journal.strike(doomed.sitting)
+    }
+
+    shelf().sync(edit journal)
+    journal.is_saved
+  }))
+
+  expect are_saved == [true, true, true, true]
+  expect saved_entries()
+    == [Entry { ..struck(doomed), cookies: [:empty, missing(1)], mastered: [0] }, other]
+}
+
+test "a power cut at any point of a strike loses nothing else, and keeps it if it was saved" {
+  (doomed, other) = (finished("a", 1, 1), finished("a", 2, 2))
+  var journal = opened()
+  save(edit journal, doomed)
+  save(edit journal, other)
+  Disk.power_loss_after = each(0..12)
+  strike(edit journal, doomed)
+  Disk.restart(each(0..10))
+  expect saved_entries() == [struck(doomed), other]
+    or (not journal.is_saved and saved_entries() == [doomed, other])
 }

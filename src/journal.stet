@@ -37,6 +37,12 @@ pub fn Journal.record_solved(edit self, sitting: Sitting, course: Size) {
   @record(entry)
 }
 
+pub fn Journal.strike(edit self, sitting: Sitting) {
+  var entry = @book.entry(sitting) else panic("only the book's evenings are struck")
+  entry.is_struck = true
+  @record(entry)
+}
+
 // Asks for what other games have saved, and for another try at what this one hasn't.
 pub fn Journal.refresh(edit self) { @is_due = @has_file }
 

@@ -41,6 +41,8 @@ pub fn finished(run: Str, seed: Int, missed: u8) -> Entry {
   entry_of(run, seed, [missing(missed), :empty, :empty, :empty])
 }
 
+pub fn struck(entry: Entry) -> Entry { Entry { ..entry, is_struck: true } }
+
 pub fn book_of(entries: [Entry]) -> Book {
   var book = Book.new()
   for entry in entries { book.put(entry) }
