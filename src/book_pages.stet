@@ -4,7 +4,7 @@ import ./book { Book, Entry }
 import ./pages { draw_cookie, keys_row }
 import ./palette
 import ./party { menu }
-import ./reader { Reader, entry_on, rows_shown }
+import ./reader { Reader, rows_shown }
 import ./table_page { stars }
 
 const list_top = 4
@@ -23,7 +23,8 @@ pub fn draw(edit frame: Frame, reader: Reader, book: Book) {
 }
 
 fn draw_evenings(edit frame: Frame, reader: Reader, book: Book) {
-  count = book.entries.size
+  listing = reader.listing(book)
+  count = listing.places.size
   if count == 0 {
     frame.put(3, list_top, "The book has no evenings yet.", palette.plain)
     return frame.put(1, keys_row, "Esc back   Q quit", palette.faint)
@@ -31,15 +32,15 @@ fn draw_evenings(edit frame: Frame, reader: Reader, book: Book) {
 
   draw_columns(edit frame, list_top - 1)
   for line in 0..rows_shown {
-    row = reader.top + line
-    entry = entry_on(row, book) else break
-    if row == reader.row { draw_pointer(edit frame, list_top + line) }
-    style = if row == reader.row { palette.strong } else { palette.plain }
-    draw_evening(edit frame, list_top + line, entry, style)
+    row = listing.top + line
+    place = listing.places.get(row) else break
+    if row == listing.chosen_row { draw_pointer(edit frame, list_top + line) }
+    style = if row == listing.chosen_row { palette.strong } else { palette.plain }
+    draw_evening(edit frame, list_top + line, book.entries[place], style)
   }
 
   if count > rows_shown {
-    shown = "Showing {reader.top + 1} to {min(reader.top + rows_shown, count)} of {count}"
+    shown = "Showing {listing.top + 1} to {min(listing.top + rows_shown, count)} of {count}"
     frame.put(3, list_top + rows_shown, shown, palette.faint)
   }
 

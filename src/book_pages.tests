@@ -1,5 +1,5 @@
 import ./player { Player, down, escape, up }
-import ./samples { book_of, entry_of, finished, missing }
+import ./samples { book_of, entry_of, finished, missing, struck }
 
 // A player who has just opened a book of these evenings, from the title page.
 fn reading(entries: [Entry]) -> Player {
@@ -101,4 +101,55 @@ test "B does nothing in a pause, and is a letter at a table" {
   expect player.sees("The cookie will wait") and not player.sees("B book")
   player.types("\rb")
   expect player.sees("you will burn the rice")
+}
+
+// The seeds on the screen from the top down, as in "9 >8 7", where 8 is chosen.
+fn Player.seeds(edit self) -> Text {
+  @rows()
+    .filter_map(row => {
+      (pointer, rest) = row.cut_text("2027-01-08 ")
+      if pointer is "" | "> " { "{pointer.trim()}{(try rest).cut(' ').0}" } else { none }
+    })
+    .join(" ")
+}
+
+// Stands in for a save that brings news from another game.
+fn Player.hears_of(edit self, news: Entry) {
+  var found = copy @game.journal.book.value
+  found.put(news)
+  @game.journal.file_was_read(found)
+}
+
+test "struck evenings aren't listed, and Up, Down and Enter pass over them" {
+  var player = reading(List.filled_by(5, seed => {
+    if seed % 2 == 0 { struck(finished("a", seed, 3)) } else { finished("a", seed, 1) }
+  }))
+
+  expect player.seeds() == ">3 1" and player.sees("Best score   100")
+  player.types(down.repeat(each(1, 2)))
+  expect player.seeds() == "3 >1"
+  player.types("{up}{up}\r")
+  expect player.seeds() == "3" and player.sees("Enter practice")
+}
+
+test "the chosen evening stays chosen as other games add and strike others" {
+  var player = reading(List.filled_by(4, seed => entry_of("a", seed)))
+  player.types(down.repeat(2))
+  player.hears_of(struck(entry_of("a", 2)))
+  expect player.seeds() == "3 >1 0"
+  player.hears_of(entry_of("b", 4))
+  expect player.seeds() == "4 3 >1 0"
+}
+
+test "if another game strikes the evening that I'm practicing, Esc goes back to the list" {
+  var player = reading(List.filled_by(3, seed => finished("a", seed + 6, 1)))
+  player.types("{down}\r\r")
+  player.hears_of(struck(finished("a", 7, 1)))
+  player.types("k b l\r")
+  player.skips(3s)
+  expect player.sees("Solved!")
+  player.types(escape)
+  expect player.seeds() == "8 >6" and player.sees("Enter open")
+  player.types(escape)
+  expect player.sees("Enter start")
 }

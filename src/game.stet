@@ -96,7 +96,7 @@ fn Game.press_in_book(edit self, key: Key) {
   edit reader = @reader else return
   match key {
     :char('q' | 'Q') => @app.press(key)
-    :escape if reader.opened is none => @reader = none
+    :escape if reader.evening(@journal.book.value) is none => @reader = none
     :enter if reader.evening(@journal.book.value) is some(entry) => {
       if reader.course < entry.cookies.size {
         @practice = Practice.new(entry.sitting, reader.course)

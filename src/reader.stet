@@ -5,50 +5,70 @@ import ./book { Book, Entry, Sitting }
 // As many evenings as the screen has rows for.
 pub const rows_shown = 17
 
-// Rows count from the newest evening.
+type Page = list | cookies
+
 pub type Reader {
-  pub readonly row: Size = 0,
-  // The first row on the screen.
-  pub readonly top: Size = 0,
-  // The evening whose cookies are showing. Other games may add rows meanwhile, so it goes by name.
-  pub readonly opened: Sitting? = none,
-  // The cookie that's chosen in that evening.
+  page: Page = :list,
+  // Any save may add evenings or strike them, so this goes by name. At first it's the newest.
+  chosen: Sitting? = none,
+  // The first row on the screen, when the player last chose.
+  top: Size = 0,
+  // The cookie that's chosen in an opened evening.
   pub readonly course: Size = 0,
+}
+
+// The list as the screen shows it. Rows count from the newest evening.
+pub data Listing {
+  // Where each row's evening is among the book's entries.
+  places: List<Int>,
+  chosen_row: Size,
+  top: Size,
 }
 
 pub fn Reader.new() -> Reader { Reader {} }
 
-pub fn entry_on(row: Size, book: Book) -> read Entry? {
-  book.entries.get(book.entries.size - 1 - row)
+// If the chosen evening has been struck, the next older one is chosen, or else the oldest.
+pub fn Reader.listing(self, book: Book) -> Listing {
+  chosen_at = if @chosen is some(sitting) { book.find(sitting) } else { none }
+  var places = List<Int>(), row = 0
+  for at, entry in reverse book.entries {
+    if at == chosen_at { row = places.size }
+    if not entry.is_struck { places.push(at) }
+  }
+
+  chosen_row = max(min(row, places.size - 1), 0)
+
+  // It scrolls no further than it has to, and never past the oldest evening.
+  top = max(min(@top, min(chosen_row, places.size - rows_shown)), chosen_row + 1 - rows_shown)
+  Listing { places, chosen_row, top: max(top, 0) }
 }
 
-pub fn Reader.evening(self, book: Book) -> Entry? { book.entry(try @opened) }
+// The evening whose cookies are showing. It closes if another game strikes it.
+pub fn Reader.evening(self, book: Book) -> Entry? {
+  if @page is not :cookies { return none }
+  entry = try book.entry(try @chosen)
+  if entry.is_struck { none } else { entry }
+}
 
 pub fn Reader.press(edit self, key: Key, book: Book) {
-  if @evening(book) is some(entry) { return @press_at_cookies(key, entry, book) }
-  match key {
-    :up if @row > 0 => @choose(@row - 1)
-    :down if @row + 1 < book.entries.size => @choose(@row + 1)
-    :enter => (@opened, @course) = (entry_on(@row, book)?.sitting, 0)
-    else => {}
+  if @evening(book) is some(entry) { return @press_at_cookies(key, entry) }
+  listing = @listing(book)
+  (row, page) = match key {
+    :up => (listing.chosen_row - 1, Page.list)
+    :down => (listing.chosen_row + 1, Page.list)
+    :enter => (listing.chosen_row, Page.cookies)
+    else => return
   }
+
+  place = listing.places.get(row) else return
+  self = Reader { page, chosen: book.entries[place].sitting, top: listing.top }
 }
 
-fn Reader.press_at_cookies(edit self, key: Key, entry: Entry, book: Book) {
+fn Reader.press_at_cookies(edit self, key: Key, entry: Entry) {
   match key {
     :up if @course > 0 => @course -= 1
     :down if @course + 1 < entry.cookies.size => @course += 1
-    :escape => {
-      at = book.find(entry.sitting) else panic("the opened evening is in the book")
-      @choose(book.entries.size - 1 - at)
-      @opened = none
-    }
+    :escape => @page = :list
     else => {}
   }
-}
-
-// Scrolls no further than it has to.
-fn Reader.choose(edit self, row: Size) {
-  @row = row
-  @top = max(min(@top, row), row + 1 - rows_shown)
 }
