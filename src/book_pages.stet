@@ -44,7 +44,18 @@ fn draw_evenings(edit frame: Frame, reader: Reader, book: Book) {
     frame.put(3, list_top + rows_shown, shown, palette.faint)
   }
 
-  frame.put(1, keys_row, "Up/Down choose   Enter open   Esc back   Q quit", palette.faint)
+  if reader.question() is some(sitting) {
+    draw_question(edit frame, book.entry(sitting) else panic("nothing is read during a question"))
+  } else {
+    keys = "Up/Down choose   Enter open   X strike   Esc back   Q quit"
+    frame.put(1, keys_row, keys, palette.faint)
+  }
+}
+
+fn draw_question(edit frame: Frame, entry: Entry) {
+  evening = "the evening of {entry.date}, seed {entry.sitting.seed}, score {entry.score()}"
+  frame.put(1, keys_row - 1, "Strike {evening}?", palette.gold)
+  frame.put(1, keys_row, "Y strike it for good   Any other key keep it", palette.faint)
 }
 
 fn draw_pointer(edit frame: Frame, row: Int) { frame.put(1, row, ">", palette.gold) }

@@ -50,6 +50,9 @@ pub fn Game.tonight(self) -> Entry? { @journal.book.entry(@sitting()) }
 
 pub fn Game.previous_best(self) -> Int? { @journal.book.best(leaving_out: @sitting()) }
 
+// The evening that the player is being asked whether to strike.
+pub fn Game.question(self) -> Sitting? { (try @reader).question() }
+
 // Whether the page has to say "Not saved".
 pub fn Game.warns(self) -> Bool {
   if @practice is some(practice) {
@@ -94,6 +97,12 @@ fn Game.press_in_book(edit self, key: Key) {
   require @practice is none
 
   edit reader = @reader else return
+  if reader.question() is some(sitting) {
+    reader.close_question()
+    if key is :char('y' | 'Y') { @journal.strike(sitting) }
+    return
+  }
+
   match key {
     :char('q' | 'Q') => @app.press(key)
     :escape if reader.evening(@journal.book.value) is none => @reader = none
@@ -144,11 +153,13 @@ pub fn Game.clear_slip(edit self) {
   claim if old @reader is not none { @scores_as(old self) }
 
   if edit @practice is some(practice) { practice.clear_slip() } else { @app.clear_slip() }
+  if edit @reader is some(reader) { reader.close_question() }
 }
 
-// A key that means nothing to the game still closes the rules.
+// A key that means nothing to the game still closes the rules or the question.
 pub fn Game.press_other_key(edit self) {
   claim @scores_as(old self)
 
   if edit @practice is some(practice) { practice.hide_rules() }
+  if edit @reader is some(reader) { reader.close_question() }
 }

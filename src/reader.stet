@@ -5,7 +5,7 @@ import ./book { Book, Entry, Sitting }
 // As many evenings as the screen has rows for.
 pub const rows_shown = 17
 
-type Page = list | cookies
+type Page = list | question | cookies
 
 pub type Reader {
   page: Page = :list,
@@ -50,6 +50,15 @@ pub fn Reader.evening(self, book: Book) -> Entry? {
   if entry.is_struck { none } else { entry }
 }
 
+// The evening that the player is being asked whether to strike.
+pub fn Reader.question(self) -> Sitting? {
+  if @page is :question { @chosen } else { none }
+}
+
+pub fn Reader.close_question(edit self) {
+  if @page is :question { @page = :list }
+}
+
 pub fn Reader.press(edit self, key: Key, book: Book) {
   if @evening(book) is some(entry) { return @press_at_cookies(key, entry) }
   listing = @listing(book)
@@ -57,6 +66,7 @@ pub fn Reader.press(edit self, key: Key, book: Book) {
     :up => (listing.chosen_row - 1, Page.list)
     :down => (listing.chosen_row + 1, Page.list)
     :enter => (listing.chosen_row, Page.cookies)
+    :char('x' | 'X') => (listing.chosen_row, Page.question)
     else => return
   }
 

@@ -84,8 +84,10 @@ fn handle(edit game: Game, event: Event, today: Date) -> Bool {
     :key(:char('h'), :ctrl) => game.press(:backspace, today)
     :key(:char('u'), :ctrl) => game.clear_slip()
     :key(_, _) => {
+      // A key that answers the question does nothing else, unless it quits.
+      is_answer = game.question() is not none and event is not :key(:char('c'), :ctrl)
       game.press_other_key()
-      return false
+      return is_answer
     }
     else => return false
   }
