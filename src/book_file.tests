@@ -207,5 +207,22 @@ test "a power cut at any point of a strike loses nothing else, and keeps it if i
   strike(edit journal, doomed)
   Disk.restart(each(0..10))
   expect saved_entries() == [struck(doomed), other]
-    or (not journal.is_saved and saved_entries() == [doomed, other])
+    or (journal.has_unsaved_strike and saved_entries() == [doomed, other])
+}
+
+test "a strike waits while the disk is full or the book is damaged, and then goes in" {
+  var journal = opened()
+  save(edit journal, finished("a", 1, 1))
+  good = io.read("book")
+  if each(false, true) { Fs.free_bytes = 0 } else { Fs.files["book"] = good + [0] }
+  before = io.read("book")
+  strike(edit journal, finished("a", 1, 1))
+  expect journal.has_unsaved_strike and journal.book.entries == [struck(finished("a", 1, 1))]
+  expect io.read("book") == before
+
+  Fs.free_bytes = 1 << 20
+  Fs.files["book"] = good
+  save(edit journal, entry_of("a", 2))
+  expect not journal.has_unsaved_strike
+  expect saved_entries() == [struck(finished("a", 1, 1)), entry_of("a", 2)]
 }

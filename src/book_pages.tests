@@ -1,3 +1,4 @@
+import ./journal { Journal }
 import ./player { Player, backspace, ctrl_u, down, escape, up }
 import ./samples { book_of, entry_of, finished, missing, struck }
 
@@ -267,4 +268,33 @@ test "any keys in the list strike what a plain list of seeds says" (picks: [u8; 
 
   expect player.game.journal.book.entries
     == entries.map(entry => if seeds.has(entry.sitting.seed) { entry } else { struck(entry) })
+}
+
+test "the bill of a struck evening is as it was, but says so" {
+  var player = Player.new(7)
+  player.plays_out(["f", "l b f"])
+  bill = player.rows()
+  player.types("bxy")
+  expect not player.sees("Struck") and not player.sees("Not saved")
+  player.types(escape)
+  expect player.rows() == bill[..bill.size - 1] + ["Enter another evening B book Q quit Struck"]
+  player.types("\rs an n s\r")
+  expect player.sees("The week goes by") and not player.sees("Struck")
+}
+
+test "without a file, the list warns once there's a strike, and the struck bill says Struck" {
+  var player = Player.at_title(7)
+  player.game.journal = Journal.new(none)
+  player.types("\r")
+  player.plays_out([])
+  player.types("\r")
+  player.plays_out([])
+  player.types("b")
+  expect player.seeds() == ">8 7" and not player.sees("Not saved")
+  player.types("xy")
+  expect player.rows().last() == "Up/Down choose Enter open X strike Esc back Q quit Not saved"
+  player.types("xy")
+  expect player.rows()[1..] == ["The book has no evenings yet.", "Esc back Q quit Not saved"]
+  player.types(escape)
+  expect player.rows().last() == "Enter another evening B book Q quit Struck"
 }

@@ -53,15 +53,27 @@ pub fn Game.previous_best(self) -> Int? { @journal.book.best(leaving_out: @sitti
 // The evening that the player is being asked whether to strike.
 pub fn Game.question(self) -> Sitting? { (try @reader).question() }
 
-// Whether the page has to say "Not saved".
-pub fn Game.warns(self) -> Bool {
+pub table Warning | text: Str {
+  not_saved       | "Not saved"
+  struck          | "Struck"
+}
+
+// What the page has to say if the book won't keep what it shows.
+pub fn Game.warning(self) -> Warning? {
   if @practice is some(practice) {
-    return practice.served is not none and not practice.shows_rules and not @journal.is_saved
+    shows_verdict = practice.served is not none and not practice.shows_rules
+    return if shows_verdict and not @journal.is_saved { :not_saved } else { none }
   }
 
-  if @reader is not none { return false }
-  if @app.page is :title | :paused or @app.evening.served() is none { return false }
-  not (@journal.is_saved and @tonight() is some(entry) and entry.cookies == @app.evening.cookies)
+  if @reader is some(reader) {
+    shows_list = reader.evening(@journal.book.value) is none
+    return if shows_list and @journal.has_unsaved_strike { :not_saved } else { none }
+  }
+
+  if @app.page is :title | :paused or @app.evening.served() is none { return none }
+  entry = @tonight() else return :not_saved
+  if entry.is_struck { return :struck }
+  if @journal.is_saved and entry.cookies == @app.evening.cookies { none } else { :not_saved }
 }
 
 pub fn Game.tick(edit self) {

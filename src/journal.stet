@@ -11,6 +11,8 @@ pub type Journal {
   pub readonly has_file: Bool,
   // The file is known to have all of this run's news.
   pub readonly is_saved: Bool = true,
+  // A strike is among the news that the file may not have.
+  pub readonly has_unsaved_strike: Bool = false,
   // The file is to be read, and written if need be, before anything more is drawn.
   pub readonly is_due: Bool = false,
 }
@@ -41,6 +43,7 @@ pub fn Journal.strike(edit self, sitting: Sitting) {
   var entry = @book.entry(sitting) else panic("only the book's evenings are struck")
   entry.is_struck = true
   @record(entry)
+  (@is_saved, @has_unsaved_strike) = (false, true)
 }
 
 // Asks for what other games have saved, and for another try at what this one hasn't.
@@ -70,5 +73,5 @@ pub fn Journal.file_was_unreadable(edit self) {
 }
 
 pub fn Journal.file_was_written(edit self, take written: Book) {
-  (@book, @is_saved) = (Frozen.of(written), true)
+  (@book, @is_saved, @has_unsaved_strike) = (Frozen.of(written), true, false)
 }

@@ -3,7 +3,7 @@ import extra/tui { Frame }
 import ./cookie { Cookie, points_per_passerby, seconds_to_harden }
 import ./draft { Phrase, sentence }
 import ./evening { starting_stars }
-import ./game { Game }
+import ./game { Game, Warning }
 import ./palette
 import ./party { menu }
 import ./slip
@@ -44,8 +44,10 @@ pub fn draw_title(edit frame: Frame, can_save: Bool) {
   }
 }
 
-// This goes beside the keys of a verdict or the bill.
-pub fn draw_warning(edit frame: Frame) { frame.put(70, keys_row, "Not saved", palette.bad) }
+// This goes beside the keys of a verdict, the bill or the list of evenings.
+pub fn draw_warning(edit frame: Frame, warning: Warning) {
+  frame.put(70, keys_row, warning.text, palette.bad)
+}
 
 // This is also the pause page, since it hides the weeks.
 pub fn draw_rules(edit frame: Frame, banner: Str, keys: Str) {

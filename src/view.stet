@@ -64,7 +64,7 @@ fn draw(edit frame: Frame, game: Game) {
     draw_evening(edit frame, game)
   }
 
-  if game.warns() { pages.draw_warning(edit frame) }
+  if game.warning() is some(warning) { pages.draw_warning(edit frame, warning) }
 }
 
 fn draw_evening(edit frame: Frame, game: Game) {
