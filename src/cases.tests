@@ -1,9 +1,10 @@
-// The cases of the ticket that asked for the book, played through the real main.
+// The cases of the tickets that asked for the book and for striking, played through the real main.
 import time
-import server/scenarios { read_file, read_file_bytes, wait }
+import server/scenarios { read_file, read_file_bytes, set_disk_fault, wait }
 import ./main
 import ./onlooker { last_number }
 import ./running { Running, never_true }
+import ./samples { old_book }
 
 const escape = "\x1b"
 const down = "\x1b[B"
@@ -160,5 +161,193 @@ test "a file that isn't a book is left alone, and the book has this run's evenin
     game.press(escape, "solved")
     game.quit()
     expect read_file("greeting") == "hello"
+  })
+}
+
+// Y's answer has been drawn once the question has gone.
+fn Running.strike(self) {
+  @press("x", "Strike the")
+  @press("y", "Esc back")
+}
+
+fn Running.chosen(self) -> Text {
+  @rows().first_where(row => row.starts_with(">")) else panic("nothing is chosen")
+}
+
+fn Running.ignores(self, keys: [Str]) {
+  before = @rows()
+  for key in keys {
+    @process.type_text(key)
+    wait(200ms)
+    expect @rows() == before
+  }
+}
+
+// Plays seeds 7 and 8, up to the second bill. Returns their totals.
+fn Running.play_two_evenings(self) -> (Int, Int) {
+  @play_evening(["f", "l b f"])
+  first = @total()
+  @play_evening(["r b f"])
+  expect 570 <= first <= 580 and 385 <= @total() <= 390
+  (first, @total())
+}
+
+test "only Y strikes an evening, and it stays gone after SIGKILL" with scenarios {
+  at_home(() => {
+    earlier = Running("--seed 7")
+    (total_7, total_8) = earlier.play_two_evenings()
+    earlier.next_table()
+    earlier.press(escape, "The cookie will wait")
+    earlier.quit()
+
+    game = Running("--seed 50")
+    game.open_book()
+    (seed_7, seed_8) = ("7 ☆☆☆ {total_7} 1 of 5", "8 ☆☆☆ {total_8} 1 of 4")
+    expect game.evenings() == ["9 ★★★ 0 0 of 0 unfinished", seed_8, seed_7]
+    before = game.rows()
+    for key in ["\r", "q"] {
+      game.press("x", "Strike the evening of {time.date(Clock.now())}, seed 9, score 0?")
+      game.press(key, "X strike")
+      expect game.rows() == before
+    }
+
+    game.strike()
+    expect game.evenings() == [seed_8, seed_7] and game.chosen().ends_with(seed_8)
+    expect game.shows("Best score   {total_7}")
+
+    game.process.type_text(down)
+    game.strike()
+    expect game.evenings() == [seed_8] and game.chosen().ends_with(seed_8)
+    expect game.shows("Best score   {total_8}") and not game.shows("Not saved")
+    game.process.signal(:kill)
+
+    again = Running("--seed 50")
+    again.open_book()
+    expect again.rows() == game.rows()
+    again.press("\r", "Enter practice")
+    again.ignores(["x", "y"])
+    again.press(escape, "X strike")
+    again.strike()
+    expect again.shows("no evenings") and not again.shows("Best")
+    again.ignores(["x"])
+  })
+}
+
+test "the bill follows what's struck, and keeps its own cookies, total and seed" with scenarios {
+  at_home(() => {
+    game = Running("--seed 7")
+    (total_7, _) = game.play_two_evenings()
+    bill = game.rows()
+    expect bill.last_items(2)[0] == "Seed 8 Previous best {total_7}"
+    cookies_and_total = bill[..bill.size - 2]
+    expect cookies_and_total.count(row => row.contains("you will")) == 4
+
+    game.open_book()
+    game.process.type_text(down)
+    game.strike()
+    game.press(escape, "Total")
+    expect game.rows() == cookies_and_total + ["Seed 8", "Enter another evening B book Q quit"]
+
+    game.open_book()
+    game.strike()
+    game.press(escape, "Total")
+    expect game.rows()
+      == cookies_and_total + ["Seed 8", "Enter another evening B book Q quit Struck"]
+
+    game.next_table()
+    expect reopened().evenings() == ["9 ★★★ 0 0 of 0 unfinished"]
+  })
+}
+
+test "an evening that another game strikes plays on, says so, and doesn't come back"
+    with scenarios {
+  at_home(() => {
+    first = Running("--seed 30")
+    first.next_table()
+    first.serve(never_true)
+    second = Running("--seed 40")
+    second.open_book()
+    second.strike()
+    for _ in 0..2 {
+      first.next_table()
+      expect not first.shows("Struck")
+      first.serve(never_true)
+      expect first.shows("Struck") and not first.shows("Not saved")
+    }
+
+    first.press("\r", "Total")
+    expect first.shows("Struck") and first.rows().has("Seed 30")
+    first.next_table()
+    first.press(escape, "The cookie will wait")
+    first.quit()
+    second.quit()
+    expect reopened().evenings() == ["31 ★★★ 0 0 of 0 unfinished"]
+  })
+}
+
+test "striking a replay from an earlier version's book leaves the first evening" with scenarios {
+  scenarios.run(main.main, autostart: false, files: [("book", old_book())], () => {
+    striker = Running("--book book")
+    striker.open_book()
+    expect striker.chosen() == "> 2027-01-08 7 ★★★ 390 1 of 1 unfinished replay"
+    striker.strike()
+    restarted = Running("--book book")
+    restarted.open_book()
+    for game in [striker, restarted] {
+      expect game.rows() == [
+        "Your book of evenings Best score 580",
+        "Date Seed Stars Score Solved",
+        "> 2027-01-08 7 ☆☆☆ 580 2 of 5",
+        "Up/Down choose Enter open X strike Esc back Q quit",
+      ]
+      game.press("\r\r", "Practice")
+      expect game.rows()[2].starts_with("Tess") and game.rows()[3].starts_with("Gus")
+    }
+  })
+}
+
+test "a strike leaves a file that isn't a book alone" with scenarios {
+  scenarios.run(main.main, autostart: false, files: [("greeting", "hello")], () => {
+    game = Running("--book greeting --seed 7")
+    game.play_evening(["f", "l b f"])
+    game.open_book()
+    game.strike()
+    expect game.shows("no evenings") and game.shows("Not saved")
+    game.quit()
+    expect read_file("greeting") == "hello"
+  })
+}
+
+test "a strike that can't be written is warned of, and saved by the next B" with scenarios {
+  at_home(() => {
+    earlier = Running("--seed 7")
+    (total_7, _) = earlier.play_two_evenings()
+    earlier.quit()
+    left: List<Text> = ["7 ☆☆☆ {total_7} 1 of 5"]
+
+    game = reopened()
+    set_disk_fault(:full)
+    game.strike()
+    expect game.evenings() == left and game.shows("Not saved")
+    game.press(escape, "Enter start")
+    game.open_book()
+    expect game.evenings() == left and game.shows("Not saved")
+
+    set_disk_fault(:ok)
+    game.press(escape, "Enter start")
+    game.open_book()
+    expect game.evenings() == left and not game.shows("Not saved")
+    game.quit()
+    expect reopened().evenings() == left
+  })
+}
+
+test "Ctrl-C quits from the question, and keys typed after Q strike nothing" with scenarios {
+  scenarios.run(main.main, autostart: false, files: [("book", old_book())], () => {
+    (keys, exit_code) = each(("x\x03y", 130), ("qxy", 0))
+    game = Running("--book book")
+    game.open_book()
+    game.process.type_text(keys)
+    expect game.process.wait_for_exit(1s) == exit_code and read_file_bytes("book") == old_book()
   })
 }

@@ -6,7 +6,7 @@ import ./book { Entry }
 import ./book_file
 import ./main
 import ./running { Running, never_true }
-import ./samples { typed }
+import ./samples { old_book, typed }
 
 fn at_home(scene: fn()) {
   scenarios.run(main.main, autostart: false, settings: ["HOME=/home/me"], scene)
@@ -130,5 +130,31 @@ test "of three games that begin one seed at once, all are kept and just one isn'
     expect games.all(game => not game.shows("Not saved"))
     expect entries_in(usual_book).map(entry => (entry.is_replay, entry.cookies.size))
       == [(false, 1), (true, 1), (true, 1)]
+  })
+}
+
+test "whatever fails as one game strikes an evening and another plays it, a strike with no warning stays"
+    with scenarios {
+  set_time_limit(120s)
+  scenarios.run(main.main, autostart: false, files: [("book", old_book())], () => {
+    player = Running("--book book --seed 30")
+    player.next_table()
+    before = entries_in("book")
+    striker = Running("--book book")
+    striker.press("bx", "seed 30, score 0?")
+    simulate(() => {
+      striker.process.type_text("y")
+      player.process.type_text("{never_true}\r")
+      wait(1s)
+    })
+
+    // This is what each player saw last, even of a game that has been killed.
+    was_gone = striker.shows("X strike") and not striker.shows("Not saved")
+    was_kept = player.shows("The week goes by") and not player.shows("Not saved")
+    power_loss()
+    [first, second, doomed] = entries_in("book") else panic("an evening was lost or added")
+    expect [first, second] == before[..2] and doomed.sitting == before[2].sitting
+    expect doomed.is_struck or not was_gone
+    expect doomed.cookies.size == 1 or not was_kept
   })
 }
