@@ -74,6 +74,8 @@ fn Entry.catch_up(edit self, news: Entry) {
   claim @keeps(old self)
   claim @cookies == old @cookies or @cookies == news.cookies
   claim if news.keeps(old self) { @cookies == news.cookies }
+  claim if news.mastered == old @mastered { @mastered == old @mastered }
+  claim @is_struck == (old @is_struck or news.is_struck)
 
   if news.cookies.first_items(@cookies.size) == @cookies { @cookies = news.cookies }
   for course in news.mastered { @mastered.push_unique(course) }
@@ -100,6 +102,21 @@ pub spec fn Book.scores_as(self, other: Book) -> Bool {
   }
 }
 
+// Whether this is `earlier` with that one evening struck, and nothing else changed.
+pub spec fn Book.strikes(self, sitting: Sitting, earlier: Book) -> Bool {
+  earlier.find(sitting) is some(place)
+    and @entries.size == earlier.entries.size
+    and @entries[place] == Entry { ..earlier.entries[place], is_struck: true }
+    and every at in 0..@entries.size { at == place or @entries[at] == earlier.entries[at] }
+}
+
+// Whether the evenings that are struck are just those that were in `earlier`.
+pub spec fn Book.strikes_as(self, earlier: Book) -> Bool {
+  @entries.size >= earlier.entries.size and every at in 0..@entries.size {
+    @entries[at].is_struck == (at < earlier.entries.size and earlier.entries[at].is_struck)
+  }
+}
+
 pub fn Book.find(self, sitting: Sitting) -> Int? {
   @entries.find_last_where(entry => entry.sitting == sitting)
 }
@@ -113,6 +130,8 @@ pub fn Book.put(edit self, news: Entry) {
   // The news is in the book afterwards.
   claim @entry(news.sitting) is some(kept)
     and (every course in news.mastered { kept.mastered.has(course) })
+    and kept.is_struck
+      == (news.is_struck or (old self).entry(news.sitting) is some(earlier) and earlier.is_struck)
     and if (old self).entry(news.sitting) is some(was) and news.keeps(was) {
       kept.cookies == news.cookies
     }

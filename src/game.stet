@@ -19,7 +19,7 @@ pub type Game {
 }
   // The book is never open, and no table is practiced, while an evening is under way.
   claim if @reader is not none { @app.page is :title | :bill }
-  claim if @practice is not none { @reader is not none }
+  claim if @practice is not none { @reader is some(reader) and reader.question() is none }
 
 // Whether no score or star differs, on the bill or in the book.
 spec fn Game.scores_as(self, other: Game) -> Bool {
@@ -79,6 +79,7 @@ pub fn Game.warning(self) -> Warning? {
 pub fn Game.tick(edit self) {
   claim if old @reader is none { identical(@app, ticked(old @app)) }
   claim if old @reader is not none { @scores_as(old self) }
+  claim @journal.book.value.strikes_as(old @journal.book.value)
 
   if edit @practice is some(practice) { return practice.tick() }
   served = @app.evening.cookies.size
@@ -90,8 +91,19 @@ pub fn Game.press(edit self, key: Key, today: Date) {
   // The book takes no key from a table or a pause.
   claim if old @app.page is :table | :paused { identical(@app, pressed(old @app, key)) }
 
-  // Nothing that's done in the book or in practice changes a score or a star.
-  claim if old @reader is not none { @scores_as(old self) }
+  // Y strikes the evening that the question named, and no other key strikes any. Nothing else
+  // that's done in the book or in practice changes a score or a star.
+  claim if (old self).question() is some(sitting) and key is :char('y' | 'Y') {
+    @journal.book.value.strikes(sitting, old @journal.book.value)
+  } else {
+    @journal.book.value.strikes_as(old @journal.book.value)
+      and if old @reader is not none { @scores_as(old self) }
+  }
+
+  // Any key ends the question, and none quits or changes the bill.
+  claim if (old self).question() is not none {
+    @question() is none and @reader is not none and @practice is none and identical(@app, old @app)
+  }
 
   if @practice is not none {
     @press_in_practice(key)
@@ -163,6 +175,7 @@ fn Game.record_cookies(edit self) {
 
 pub fn Game.clear_slip(edit self) {
   claim if old @reader is not none { @scores_as(old self) }
+  claim @journal.book.value.strikes_as(old @journal.book.value)
 
   if edit @practice is some(practice) { practice.clear_slip() } else { @app.clear_slip() }
   if edit @reader is some(reader) { reader.close_question() }

@@ -40,6 +40,8 @@ pub fn Journal.record_solved(edit self, sitting: Sitting, course: Size) {
 }
 
 pub fn Journal.strike(edit self, sitting: Sitting) {
+  claim @book.value.strikes(sitting, old @book.value)
+
   var entry = @book.entry(sitting) else panic("only the book's evenings are struck")
   entry.is_struck = true
   @record(entry)
@@ -53,6 +55,21 @@ pub fn Journal.refresh(edit self) { @is_due = @has_file }
 pub fn Journal.merged_into(self, take found: Book) -> Book {
   // Nothing that any game has saved is lost.
   claim result.keeps(old found)
+
+  // Each evening that this run has struck is struck there too.
+  claim every entry in @book.entries {
+    if entry.is_struck and @mine.has(entry.sitting) {
+      result.entry(entry.sitting) is some(kept) and kept.is_struck
+    }
+  }
+
+  // No evening is struck that wasn't already, here or there.
+  claim every at, kept in result.entries {
+    if kept.is_struck {
+      (at < (old found).entries.size and (old found).entries[at].is_struck)
+        or any entry in @book.entries { entry.sitting == kept.sitting and entry.is_struck }
+    }
+  }
 
   for entry in @book.entries {
     if @mine.has(entry.sitting) { found.put(entry) }

@@ -29,6 +29,13 @@ pub fn Reader.new() -> Reader { Reader {} }
 
 // If the chosen evening has been struck, the next older one is chosen, or else the oldest.
 pub fn Reader.listing(self, book: Book) -> Listing {
+  // It has just the evenings that aren't struck.
+  claim every at in result.places {
+    0 <= at < book.entries.size and not book.entries[at].is_struck
+  }
+
+  claim every at, entry in book.entries { entry.is_struck or result.places.has(at) }
+
   chosen_at = if @chosen is some(sitting) { book.find(sitting) } else { none }
   var places = List<Int>(), row = 0
   for at, entry in reverse book.entries {
@@ -45,6 +52,8 @@ pub fn Reader.listing(self, book: Book) -> Listing {
 
 // The evening whose cookies are showing. It closes if another game strikes it.
 pub fn Reader.evening(self, book: Book) -> Entry? {
+  claim if result is some(opened) { not opened.is_struck }
+
   if @page is not :cookies { return none }
   entry = try book.entry(try @chosen)
   if entry.is_struck { none } else { entry }
