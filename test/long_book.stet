@@ -1,4 +1,5 @@
-// Gives the built program, PROGRAM, a book of 1,000 evenings, and kills it after a verdict.
+// Gives the built program, PROGRAM, a book of 1,000 evenings, and kills it after a verdict
+// and after a strike.
 import settings
 import time { Date }
 import /src/book { Book, Entry, Sitting }
@@ -34,13 +35,23 @@ fn main() {
   if killed.text().contains("Not saved") { panic("the cookie wasn't saved") }
   _ = take killed  // Dropping a child kills it.
 
+  var striker = Seat.new("{program} --book book")
+  striker.wait_for("Enter start")
+  striker.press("b\x1b[Bx")
+  striker.wait_for("Strike the evening of 2027-01-08, seed 998,")
+  striker.press("y")
+  striker.wait_for("Showing 1 to 17 of 1000")
+  if striker.text().contains("Not saved") { panic("the strike wasn't saved") }
+  _ = take striker
+
   var seat = Seat.new("{program} --book book")
   seat.wait_for("Enter start")
   seat.press("b")
   seat.wait_for("{long_seed}  ★★☆        0  0 of 1  unfinished replay")
+  if seat.text().contains(" 998 ") { panic("the struck evening came back") }
   for page in 1..=10 {
     seat.press("\x1b[B".repeat(100))
-    seat.wait_for("to {100 * page + 1} of 1001")
+    seat.wait_for("to {min(100 * page + 1, 1000)} of 1000")
   }
 
   seat.wait_for("> 2027-01-08 {long_seed}")

@@ -1,4 +1,5 @@
-// Suspends the built program, PROGRAM, with Ctrl-Z, and checks that the cookie waits.
+// Suspends the built program, PROGRAM, with Ctrl-Z, and checks that the cookie waits. At the
+// question about a strike, Ctrl-Z is only an answer.
 import exec
 import tasks
 import ./seat { Seat }
@@ -39,6 +40,17 @@ fn main() {
   }
 
   seat.quit()
+
+  var asked = Seat.new(exec.any_shell("sh", job))
+  asked.wait_for("Enter start")
+  asked.press("bx")
+  asked.wait_for("Strike the evening")
+  asked.press("\x1a")
+  asked.wait_for("X strike")
+  asked.press("\r")
+  asked.wait_for("No cookies were served")
+  asked.press("q")
+  asked.wait_for("back at the shell")
 }
 
 // Returns none while the screen is being redrawn from scratch.
