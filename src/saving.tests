@@ -1,4 +1,5 @@
 // Runs the real main on a simulated machine, and looks at what it saves.
+import sim
 import tasks
 import time
 import server/scenarios { power_loss, read_file_bytes, set_disk_fault, wait }
@@ -123,6 +124,9 @@ test "of three games that begin one seed at once, all are kept and just one isn'
   set_time_limit(120s)
   at_home(() => {
     games = List.filled_by(3, _ => Running("--seed 30"))
+
+    // Longer delays can add up to the three seconds after which a save rightly gives up its wait.
+    sim.set_max_delay(5ms)
     simulate(only: [], () => {
       _ = tasks.map_index(3, at => games[at].serve("\r{never_true}"))
     })
