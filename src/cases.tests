@@ -1,10 +1,11 @@
-// The cases of the tickets that asked for the book and for striking, played through the real main.
+// The cases of the tickets about the book, played through the real main.
 import time
 import server/scenarios { read_file, read_file_bytes, set_disk_fault, wait }
 import ./main
 import ./onlooker { last_number }
 import ./running { Running, never_true }
-import ./samples { old_book }
+import ./samples { old_book, struck }
+import ./shelf { on_shelf, shelved, with_shelf }
 
 const escape = "\x1b"
 const down = "\x1b[B"
@@ -349,5 +350,77 @@ test "Ctrl-C quits from the question, and keys typed after Q strike nothing" wit
     game.open_book()
     game.process.type_text(keys)
     expect game.process.wait_for_exit(1s) == exit_code and read_file_bytes("book") == old_book()
+  })
+}
+
+// A new game, with the shelf's book open.
+fn browsing() -> Running {
+  game = on_shelf(50)
+  game.open_book()
+  game
+}
+
+fn Running.seeds(self) -> Text { @evenings().map(row => Text(row.cut(' ').0)).join(" ") }
+
+// Plays seeds 7 and 8, and begins seed 9. Returns seed 7's total, which is the best score.
+fn make_book_of_three() -> Int {
+  game = on_shelf(7)
+  (total_7, _) = game.play_two_evenings()
+  game.next_table()
+  game.press(escape, "The cookie will wait")
+  game.quit()
+  total_7
+}
+
+test "X names the score that another game has saved since the list was opened" with scenarios {
+  with_shelf(() => {
+    first = on_shelf(7)
+    first.next_table()
+    second = browsing()
+    expect second.evenings() == ["7 ★★★ 0 0 of 0 unfinished"]
+    for fortune in ["f", "l b f", never_true, never_true, never_true] {
+      first.serve(fortune)
+      first.press("\r", "")
+    }
+
+    first.press("", "Total")
+    second.press("x", "seed 7, score {first.total()}?")
+    second.press("n", "X strike")
+    expect second.seeds() == "7" and second.shows("Best score   {first.total()}")
+  })
+}
+
+test "Y asks again if the score has changed since the question" with scenarios {
+  with_shelf(() => {
+    first = on_shelf(7)
+    first.next_table()
+    second = browsing()
+    second.press("x", "seed 7, score 0?")
+    first.serve("f")
+    [entry] = shelved() else panic("there's one evening")
+    expect 180 <= entry.score() <= 190
+
+    second.press("y", "seed 7, score {entry.score()}?")
+    expect second.seeds() == "7" and shelved() == [entry]
+    second.press("y", "no evenings")
+    expect shelved() == [struck(entry)]
+  })
+}
+
+test "an evening that another game has struck just leaves the list, at X or at Y" with scenarios {
+  with_shelf(() => {
+    _ = make_book_of_three()
+    (first, second) = (browsing(), browsing())
+    first.strike()
+    second.process.type_text("x")
+    wait(200ms)
+    expect second.seeds() == "8 7" and second.chosen().contains(" 8 ☆")
+    expect not second.shows("Strike the")
+    second.ignores(["y"])
+
+    second.press("x", "seed 8,")
+    first.strike()
+    second.press("y", "X strike")
+    expect second.seeds() == "7" and browsing().seeds() == "7"
   })
 }
