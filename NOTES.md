@@ -24,7 +24,8 @@
     changes a score or a star.
 11. A practice table is the one that I was dealt, and is judged as in an evening.
 12. A book that's damaged or unreadable, or a file that isn't a book, is left untouched.
-13. Only the evening that the question named is struck, and only by Y. Every other evening keeps its
+13. Only the evening that the question named is struck, and only by Y. If the book can be read, Y
+    never strikes an evening whose score isn't the one that was named. Every other evening keeps its
     cookies and solved tables.
 14. Once I've seen an evening go without a warning, it never comes back to the list, even if the game
     is killed or another is running.
@@ -72,8 +73,13 @@
   have, even as a struck evening. If it has them all, the evening is a replay.
 - "Newest first" is the order in which evenings went into the book, whatever their dates. The date is
   in UTC if TZ names a zone that the machine doesn't have.
-- Other games' evenings and strikes are read whenever something is saved, at the bill, and when B
-  opens the book. Until then, a list that's open still has an evening that another game has struck.
+- Other games' evenings and strikes are read whenever something is saved, at the bill, when B opens
+  the book, and at X and Y. Until then, a list that's open still has an evening that another game
+  has struck.
+- If the chosen evening is no longer in the book at X or Y, as when the book has been removed,
+  nothing is asked or struck.
+- The score is compared once, at Y. A strike that has to wait goes in later whatever the evening has
+  scored since, just as another game can play on after a strike.
 - An empty file isn't a book, and nor is a folder, a pipe or a device. A book that has been edited
   counts as damaged.
 - If the book can't be opened at the start, or has no place because HOME isn't set, nothing is saved

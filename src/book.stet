@@ -123,6 +123,12 @@ pub fn Book.find(self, sitting: Sitting) -> Int? {
 
 pub fn Book.entry(self, sitting: Sitting) -> Entry? { @entries[try @find(sitting)] }
 
+// The evening, if it's in the book and isn't struck.
+pub fn Book.listed(self, sitting: Sitting) -> Entry? {
+  entry = try @entry(sitting)
+  if entry.is_struck { none } else { entry }
+}
+
 // Adds an evening, or else whatever is new about it. Nothing that's in the book is taken back.
 pub fn Book.put(edit self, news: Entry) {
   claim @keeps(old self)

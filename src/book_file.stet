@@ -57,6 +57,7 @@ pub fn BookFile.sync(self, edit journal: Journal) {
 
   // Reading takes no turn, so other games' evenings are seen even if nothing can be written.
   found = @read() else return journal.file_was_unreadable()
+  unsynced = journal
   journal.file_was_read(found)
   if journal.is_saved { return }
 
@@ -64,17 +65,16 @@ pub fn BookFile.sync(self, edit journal: Journal) {
     io.make_folders(folder) catch _ { return }
   }
 
-  written = @write(journal) catch _ { return }
-  journal.file_was_written(written)
-}
-
-// This reads the file again once it has its turn, since another game may have just saved.
-fn BookFile.write(self, journal: Journal) -> Book {
-  var merged = Book.new()
+  // Another game may save before this one has its turn. So it starts over from what's there then,
+  // and decides afresh whether to strike.
   io.update(@path, wait: longest_wait, contents => {
-    merged = journal.merged_into(book_in(contents))
-    encode(merged)
-  })
+    latest = book_in(contents)
+    journal = unsynced
+    journal.file_was_read(latest)
+    encode(journal.book.value)
+  }) catch _ {
+    return
+  }
 
-  merged
+  journal.file_was_written()
 }

@@ -17,7 +17,7 @@ fn save(edit journal: Journal, entry: Entry) {
 }
 
 fn strike(edit journal: Journal, entry: Entry) {
-  journal.strike(entry.sitting)
+  journal.agree_to_strike(entry)
   shelf().sync(edit journal)
 }
 
@@ -186,7 +186,10 @@ test "in whatever order games strike, play and practice one evening, it alone en
     match at {
       0 => journal.record(entry_of("a", 1, [:empty, missing(1)]))
       1 => journal.record_solved(doomed.sitting, 0)
-      else => journal.strike(doomed.sitting)
+      // The cookie can change the score, and then the question is asked again.
+      else => while journal.book.listed(doomed.sitting) is some(named) {
+        strike(edit journal, named)
+      }
     }
 
     shelf().sync(edit journal)

@@ -44,8 +44,8 @@ fn draw_evenings(edit frame: Frame, reader: Reader, book: Book) {
     frame.put(3, list_top + rows_shown, shown, palette.faint)
   }
 
-  if reader.question() is some(sitting) {
-    draw_question(edit frame, book.entry(sitting) else panic("nothing is read during a question"))
+  if reader.question(book) is some(entry) {
+    draw_question(edit frame, entry)
   } else {
     keys = "Up/Down choose   Enter open   X strike   Esc back   Q quit"
     frame.put(1, keys_row, keys, palette.faint)

@@ -378,12 +378,8 @@ test "X names the score that another game has saved since the list was opened" w
     first.next_table()
     second = browsing()
     expect second.evenings() == ["7 ★★★ 0 0 of 0 unfinished"]
-    for fortune in ["f", "l b f", never_true, never_true, never_true] {
-      first.serve(fortune)
-      first.press("\r", "")
-    }
-
-    first.press("", "Total")
+    first.serve("f")
+    first.play_evening(["l b f"])
     second.press("x", "seed 7, score {first.total()}?")
     second.press("n", "X strike")
     expect second.seeds() == "7" and second.shows("Best score   {first.total()}")

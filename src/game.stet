@@ -3,7 +3,7 @@ import time { Date }
 import extra/tui { Key }
 import ./app { App }
 import ./book { Entry, Sitting }
-import ./journal { Journal }
+import ./journal { Journal, Strike }
 import ./practice { Practice }
 import ./reader { Reader }
 
@@ -19,12 +19,18 @@ pub type Game {
 }
   // The book is never open, and no table is practiced, while an evening is under way.
   claim if @reader is not none { @app.page is :title | :bill }
-  claim if @practice is not none { @reader is some(reader) and reader.question() is none }
+  claim if @practice is not none { @reader is some(reader) and not reader.is_asking() }
 
 // Whether no score or star differs, on the bill or in the book.
 spec fn Game.scores_as(self, other: Game) -> Bool {
   identical(@app.evening, other.app.evening)
     and @journal.book.value.scores_as(other.journal.book.value)
+}
+
+// Whether the same evenings are struck, or about to be.
+spec fn Game.strikes_as(self, other: Game) -> Bool {
+  @journal.book.value.strikes_as(other.journal.book.value)
+    and @journal.agreed_strike == other.journal.agreed_strike
 }
 
 spec fn ticked(app: App) -> App {
@@ -51,7 +57,7 @@ pub fn Game.tonight(self) -> Entry? { @journal.book.entry(@sitting()) }
 pub fn Game.previous_best(self) -> Int? { @journal.book.best(leaving_out: @sitting()) }
 
 // The evening that the player is being asked whether to strike.
-pub fn Game.question(self) -> Sitting? { (try @reader).question() }
+pub fn Game.question(self) -> Entry? { (try @reader).question(@journal.book.value) }
 
 pub table Warning | text: Str {
   not_saved       | "Not saved"
@@ -79,7 +85,7 @@ pub fn Game.warning(self) -> Warning? {
 pub fn Game.tick(edit self) {
   claim if old @reader is none { identical(@app, ticked(old @app)) }
   claim if old @reader is not none { @scores_as(old self) }
-  claim @journal.book.value.strikes_as(old @journal.book.value)
+  claim @strikes_as(old self)
 
   if edit @practice is some(practice) { return practice.tick() }
   served = @app.evening.cookies.size
@@ -91,18 +97,26 @@ pub fn Game.press(edit self, key: Key, today: Date) {
   // The book takes no key from a table or a pause.
   claim if old @app.page is :table | :paused { identical(@app, pressed(old @app, key)) }
 
-  // Y strikes the evening that the question named, and no other key strikes any. Nothing else
-  // that's done in the book or in practice changes a score or a star.
-  claim if (old self).question() is some(sitting) and key is :char('y' | 'Y') {
-    @journal.book.value.strikes(sitting, old @journal.book.value)
-  } else {
-    @journal.book.value.strikes_as(old @journal.book.value)
-      and if old @reader is not none { @scores_as(old self) }
-  }
+  // Y agrees to strike the evening and the score that the question named, and no other key agrees
+  // to anything. It's the journal that strikes, once it has looked at the file.
+  claim @journal.agreed_strike
+    == if (old self).question() is some(named) and key is :char('y' | 'Y') {
+      Strike { sitting: named.sitting, score: named.score() }
+    } else {
+      old @journal.agreed_strike
+    }
 
-  // Any key ends the question, and none quits or changes the bill.
+  claim @journal.book.value.strikes_as(old @journal.book.value)
+
+  // Nothing that's done in the book or in practice changes a score or a star.
+  claim if old @reader is not none { @scores_as(old self) }
+
+  // Any key but Y ends the question, and none quits or changes the bill.
   claim if (old self).question() is not none {
-    @question() is none and @reader is not none and @practice is none and identical(@app, old @app)
+    (@question() is none or key is :char('y' | 'Y'))
+      and @reader is not none
+      and @practice is none
+      and identical(@app, old @app)
   }
 
   if @practice is not none {
@@ -121,9 +135,9 @@ fn Game.press_in_book(edit self, key: Key) {
   require @practice is none
 
   edit reader = @reader else return
-  if reader.question() is some(sitting) {
-    reader.close_question()
-    if key is :char('y' | 'Y') { @journal.strike(sitting) }
+  if reader.question(@journal.book.value) is some(named) {
+    // Y leaves the question open, so that it's asked again if the evening isn't struck.
+    if key is :char('y' | 'Y') { @journal.agree_to_strike(named) } else { reader.close_question() }
     return
   }
 
@@ -135,7 +149,10 @@ fn Game.press_in_book(edit self, key: Key) {
         @practice = Practice.new(entry.sitting, reader.course)
       }
     }
-    else => reader.press(key, @journal.book.value)
+    else => {
+      reader.press(key, @journal.book.value)
+      if reader.question(@journal.book.value) is not none { @journal.refresh() }
+    }
   }
 }
 
@@ -175,7 +192,7 @@ fn Game.record_cookies(edit self) {
 
 pub fn Game.clear_slip(edit self) {
   claim if old @reader is not none { @scores_as(old self) }
-  claim @journal.book.value.strikes_as(old @journal.book.value)
+  claim @strikes_as(old self)
 
   if edit @practice is some(practice) { practice.clear_slip() } else { @app.clear_slip() }
   if edit @reader is some(reader) { reader.close_question() }
@@ -183,7 +200,7 @@ pub fn Game.clear_slip(edit self) {
 
 // A key that means nothing to the game still closes the rules or the question.
 pub fn Game.press_other_key(edit self) {
-  claim @scores_as(old self)
+  claim @scores_as(old self) and @strikes_as(old self)
 
   if edit @practice is some(practice) { practice.hide_rules() }
   if edit @reader is some(reader) { reader.close_question() }

@@ -2,6 +2,9 @@
 // here.
 import ./book { Book, Entry, Sitting }
 
+// An evening that the player has agreed to strike, and the score that the question named.
+pub data Strike { sitting: Sitting, score: Int }
+
 pub type Journal {
   // The state is copied for every key and tick, so a long book is shared.
   pub readonly book: Frozen<Book>,
@@ -13,6 +16,8 @@ pub type Journal {
   pub readonly is_saved: Bool = true,
   // A strike is among the news that the file may not have.
   pub readonly has_unsaved_strike: Bool = false,
+  // This is carried out or dropped as soon as the file has been looked at.
+  pub readonly agreed_strike: Strike? = none,
   // The file is to be read, and written if need be, before anything more is drawn.
   pub readonly is_due: Bool = false,
 }
@@ -39,13 +44,35 @@ pub fn Journal.record_solved(edit self, sitting: Sitting, course: Size) {
   @record(entry)
 }
 
-pub fn Journal.strike(edit self, sitting: Sitting) {
-  claim @book.value.strikes(sitting, old @book.value)
+// Nothing is struck yet, since another game may have added to the evening.
+pub fn Journal.agree_to_strike(edit self, named: Entry) {
+  @agreed_strike = Strike { sitting: named.sitting, score: named.score() }
+  @refresh()
+  if not @has_file { @settle_strike() }
+}
 
-  var entry = @book.entry(sitting) else panic("only the book's evenings are struck")
+// Whether `book` is `known` with the agreed evening struck, if it's listed there with the score
+// that was named, and otherwise with nothing changed.
+spec fn obeys(book: Book, agreed: Strike?, known: Book) -> Bool {
+  if agreed is some(strike)
+      and known.entry(strike.sitting) is some(entry)
+      and not entry.is_struck
+      and entry.score() == strike.score {
+    book.strikes(strike.sitting, known)
+  } else {
+    book == known
+  }
+}
+
+fn Journal.settle_strike(edit self) {
+  claim obeys(@book.value, old @agreed_strike, old @book.value) and @agreed_strike is none
+
+  strike = @agreed_strike.take() else return
+  var entry = @book.listed(strike.sitting) else return
+  if entry.score() != strike.score { return }
   entry.is_struck = true
   @record(entry)
-  (@is_saved, @has_unsaved_strike) = (false, true)
+  @has_unsaved_strike = true
 }
 
 // Asks for what other games have saved, and for another try at what this one hasn't.
@@ -79,16 +106,23 @@ pub fn Journal.merged_into(self, take found: Book) -> Book {
 }
 
 pub fn Journal.file_was_read(edit self, found: Book) {
+  claim obeys(@book.value, old @agreed_strike, (old self).merged_into(found))
+  claim @agreed_strike is none
+
   merged = @merged_into(found)
   if merged != found { @is_saved = false }
-  (@book, @is_due) = (Frozen.of(merged), false)
+  @book = Frozen.of(merged)
+  @settle_strike()
+  @is_due = false
 }
 
 pub fn Journal.file_was_unreadable(edit self) {
+  claim obeys(@book.value, old @agreed_strike, old @book.value) and @agreed_strike is none
+
+  @settle_strike()
   if not @mine.is_empty() { @is_saved = false }
   @is_due = false
 }
 
-pub fn Journal.file_was_written(edit self, take written: Book) {
-  (@book, @is_saved, @has_unsaved_strike) = (Frozen.of(written), true, false)
-}
+// The file now holds this journal's book.
+pub fn Journal.file_was_written(edit self) { (@is_saved, @has_unsaved_strike) = (true, false) }

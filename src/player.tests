@@ -31,7 +31,7 @@ pub fn Player.new(seed: Int = 1) -> Player {
 fn pretend_to_save(edit journal: Journal) {
   if not journal.is_due { return }
   journal.file_was_read(journal.book.value)
-  journal.file_was_written(journal.book.value)
+  journal.file_was_written()
 }
 
 pub fn Player.frame(edit self) -> Frame {

@@ -54,15 +54,16 @@ pub fn Reader.listing(self, book: Book) -> Listing {
 pub fn Reader.evening(self, book: Book) -> Entry? {
   claim if result is some(opened) { not opened.is_struck }
 
-  if @page is not :cookies { return none }
-  entry = try book.entry(try @chosen)
-  if entry.is_struck { none } else { entry }
+  if @page is :cookies { book.listed(try @chosen) } else { none }
 }
 
-// The evening that the player is being asked whether to strike.
-pub fn Reader.question(self) -> Sitting? {
-  if @page is :question { @chosen } else { none }
+// The evening that the player is being asked whether to strike. The question goes once the evening
+// has left the list, whichever game struck it.
+pub fn Reader.question(self, book: Book) -> Entry? {
+  if @page is :question { book.listed(try @chosen) } else { none }
 }
+
+pub spec fn Reader.is_asking(self) -> Bool { @page is :question }
 
 pub fn Reader.close_question(edit self) {
   if @page is :question { @page = :list }

@@ -154,7 +154,8 @@ test "whatever fails as one game strikes an evening and another plays it, a stri
 
     // This is what each player saw last, even of a game that has been killed.
     was_gone = striker.shows("X strike") and not striker.shows("Not saved")
-    was_kept = player.shows("The week goes by") and not player.shows("Not saved")
+    was_warned = player.shows("Not saved") or player.shows("Struck")
+    was_kept = player.shows("The week goes by") and not was_warned
     power_loss()
     [first, second, doomed] = entries_in("book") else panic("an evening was lost or added")
     expect [first, second] == before[..2] and doomed.sitting == before[2].sitting
