@@ -1,11 +1,13 @@
 // The cases of the tickets about the book, played through the real main.
 import time
-import server/scenarios { read_file, read_file_bytes, set_disk_fault, wait }
+import server/scenarios { read_file, read_file_bytes, set_disk_fault, wait, write_file }
 import ./main
 import ./onlooker { last_number }
-import ./running { Running, never_true }
+import ./running { Running, ctrl_c, never_true, not_everything }
 import ./samples { old_book, struck }
-import ./shelf { on_shelf, shelved, with_shelf }
+import ./shelf {
+  copy_of_book, on_shelf, put_folder_back, shelf_book, shelved, take_folder_away, with_shelf,
+}
 
 const escape = "\x1b"
 const down = "\x1b[B"
@@ -418,5 +420,50 @@ test "an evening that another game has struck just leaves the list, at X or at Y
     first.strike()
     second.press("y", "X strike")
     expect second.seeds() == "7" and browsing().seeds() == "7"
+  })
+}
+
+test "quitting saves an evening that was played with the folder away, or says that it can't"
+    with scenarios {
+  with_shelf(() => {
+    (key, is_put_back) = each(("q", true), (ctrl_c, true), ("q", false))
+    game = on_shelf(7)
+    game.next_table()
+    take_folder_away()
+    game.serve("f")
+    game.play_evening(["l b f"])
+    total = game.total()
+    expect game.shows("Not saved")
+    if is_put_back {
+      put_folder_back()
+      expect game.last_words(key) == "" and browsing().evenings() == ["7 ☆☆☆ {total} 1 of 5"]
+    } else {
+      expect game.last_words(key) == not_everything
+    }
+  })
+}
+
+test "the bill warns of a strike that's waiting, and quitting saves it" with scenarios {
+  with_shelf(() => {
+    game = on_shelf(7)
+    game.play_evening(["f", "l b f"])
+    game.open_book()
+    good = copy_of_book()
+    write_file(shelf_book, "hello")
+    game.strike()
+    game.press(escape, "Total")
+    expect game.rows().last() == "Enter another evening B book Q quit Struck Not saved"
+    write_file(shelf_book, good)
+    expect game.last_words() == "" and browsing().shows("no evenings")
+  })
+}
+
+test "with a file that isn't a book, quitting warns only if something was played" with scenarios {
+  with_shelf(() => {
+    write_file(shelf_book, "hello")
+    expect on_shelf(7).last_words() == ""
+    game = on_shelf(7)
+    game.play_evening(["f", "l b f"])
+    expect game.last_words() == not_everything and read_file(shelf_book) == "hello"
   })
 }

@@ -51,3 +51,13 @@ pub fn Running.quit(self) {
   @process.type_text("q")
   expect @process.wait_for_exit(1s) == 0
 }
+
+pub const ctrl_c = "\x03"
+pub const not_everything = "fortunes: not everything was saved in your book"
+
+// Quits by Q or Ctrl-C. Returns what was printed once the terminal had been put back.
+pub fn Running.last_words(self, key: Str = "q") -> Text {
+  @process.type_text(key)
+  expect @process.wait_for_exit(5s) == if key == ctrl_c { 130 } else { 0 }
+  @rows().join("\n")
+}

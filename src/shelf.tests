@@ -8,15 +8,25 @@ import ./running { Running }
 
 pub const shelf_book = "shelf/book"
 
+fn on_machine(change: fn() fails io.Error) {
+  main_host().run_function(() => change() catch e { panic("{e}") })
+}
+
 // The folder is there, and the book is missing.
 pub fn with_shelf(scene: fn()) {
   scenarios.run(main.main, autostart: false, () => {
-    main_host().run_function(() => io.make_folders("shelf") catch e { panic("{e}") })
+    on_machine(() => io.make_folders("shelf"))
     scene()
   })
 }
 
 pub fn on_shelf(seed: Int) -> Running { Running("--book {shelf_book} --seed {seed}") }
+
+pub fn take_folder_away() { on_machine(() => io.rename("shelf", "away")) }
+
+pub fn put_folder_back() { on_machine(() => io.rename("away", "shelf")) }
+
+pub fn copy_of_book() -> List<u8> { read_file_bytes(shelf_book) else panic("there's no book") }
 
 // The evenings in the file.
 pub fn shelved() -> List<Entry> {
