@@ -1,6 +1,6 @@
 // A book that --book names, in a folder of its own on a simulated machine.
 import io
-import server/scenarios { main_host, read_file_bytes }
+import server/scenarios { main_host, read_file_bytes, set_disk_fault, write_file }
 import ./book { Entry }
 import ./book_file
 import ./main
@@ -27,6 +27,29 @@ pub fn take_folder_away() { on_machine(() => io.rename("shelf", "away")) }
 pub fn put_folder_back() { on_machine(() => io.rename("away", "shelf")) }
 
 pub fn copy_of_book() -> List<u8> { read_file_bytes(shelf_book) else panic("there's no book") }
+
+// What can keep a game from its book.
+pub type Trouble = cut_short | overwritten | denied | disk_full
+
+// Puts things right afterwards, and checks that no game has touched the file meanwhile.
+pub fn Trouble.during(self, scene: fn()) {
+  good = copy_of_book()
+  match self {
+    :cut_short => write_file(shelf_book, good[..good.size / 2])
+    :overwritten => write_file(shelf_book, "hello")
+    :denied => main_host().edit_disk(disk => { disk.denied = [shelf_book] })
+    :disk_full => set_disk_fault(:full, optional: true)
+  }
+
+  left = read_file_bytes(shelf_book)
+  scene()
+  expect read_file_bytes(shelf_book) == left
+  match self {
+    :cut_short | :overwritten => write_file(shelf_book, good)
+    :denied => main_host().edit_disk(disk => { disk.denied = [] })
+    :disk_full => set_disk_fault(:ok)
+  }
+}
 
 // The evenings in the file.
 pub fn shelved() -> List<Entry> {

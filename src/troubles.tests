@@ -1,0 +1,106 @@
+// Meets each kind of trouble with the book at each point of a run, through the real main.
+import server/scenarios { remove_file, write_file }
+import ./player { down, escape }
+import ./running { Running, ctrl_c, not_everything }
+import ./samples { old_book }
+import ./shelf { Trouble, on_shelf, shelf_book, shelved, with_shelf }
+
+// All that a player can add to the book.
+type News = evening | cookie | solved | strike
+
+// Starts a game on the old book, and stops one key short of the news.
+fn News.prepare(self) -> Running {
+  write_file(shelf_book, old_book())
+  game = on_shelf(8)
+  match self {
+    :evening => {}
+    :cookie => game.press("\rr b f", "ride a train before")
+    :solved => game.press("b{down}\r{down}{down}\rb b h", "burn the rice before")
+    :strike => game.press("bx", "Strike the")
+  }
+
+  game
+}
+
+// Presses that key, and goes on to a page where Q quits.
+fn News.make(self, game: Running) {
+  match self {
+    :evening | :cookie => game.press("\r{escape}", "The cookie will wait")
+    :solved => game.press("\r{escape}", "Enter practice")
+    :strike => game.press("y{escape}", "Enter start")
+  }
+}
+
+fn News.is_in_book(self) -> Bool {
+  shelved().any(entry => match self {
+    :evening => entry.sitting.seed == 8
+    :cookie => entry.sitting.seed == 8 and entry.cookies.size == 1
+    :solved => entry.mastered.has(2)
+    :strike => entry.is_struck
+  })
+}
+
+test "whatever was waiting, quitting saves it if the trouble is over" with scenarios {
+  set_time_limit(120s)
+  with_shelf(() => {
+    (news, trouble) = (each(News.all), each(Trouble.all))
+    game = news.prepare()
+    trouble.during(() => news.make(game))
+    expect not news.is_in_book()
+    expect news is not :strike or game.shows("Not saved")
+    expect game.last_words(each("q", ctrl_c)) == "" and news.is_in_book()
+  })
+}
+
+test "whatever was waiting, quitting says so if the trouble goes on" with scenarios {
+  set_time_limit(120s)
+  with_shelf(() => {
+    (news, trouble) = (each(News.all), each(Trouble.all))
+    game = news.prepare()
+    trouble.during(() => {
+      news.make(game)
+      expect game.last_words(each("q", ctrl_c)) == not_everything
+    })
+  })
+}
+
+test "if the trouble comes after a save, quitting warns only of a book that's been spoiled"
+    with scenarios {
+  set_time_limit(120s)
+  with_shelf(() => {
+    (news, trouble) = (each(News.all), each(Trouble.all))
+    game = news.prepare()
+    news.make(game)
+    trouble.during(() => {
+      expect game.last_words()
+        == if trouble is :cut_short | :overwritten { not_everything } else { "" }
+    })
+  })
+}
+
+test "if the book has been removed or set back since a save, quitting saves again" with scenarios {
+  with_shelf(() => {
+    news = each(News.all)
+    game = news.prepare()
+    news.make(game)
+    if each(false, true) { remove_file(shelf_book) } else { write_file(shelf_book, old_book()) }
+    expect game.last_words() == "" and news.is_in_book()
+  })
+}
+
+test "Q in a window that's too small saves too, and so does closing the terminal" with scenarios {
+  with_shelf(() => {
+    game = News.cookie.prepare()
+    Trouble.overwritten.during(() => News.cookie.make(game))
+    if each(false, true) {
+      game.process.resize(79, 24)
+      game.press("", "Make the window")
+      game.quit()
+    } else {
+      game.process.signal(:hup)
+      expect game.process.wait_for_exit(5s) == 129
+    }
+
+    expect News.cookie.is_in_book()
+  })
+}
