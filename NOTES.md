@@ -1,10 +1,11 @@
 # Notes
 
 ## Open questions about the spec
-- Should striking an evening free its seed? The ticket doesn't say, and rule 10 is followed: a later
-  evening of a struck seed is a replay, and so is one that already was. Otherwise I could learn a
-  seed's tables, strike that evening and set the best score. The price is that a seed which a guest
-  played, or which one Enter too many began, can never set my best.
+- Should quitting warn if everything was saved, and the book has gone out of reach since? It doesn't,
+  since nothing is waiting, unless the game had already found the book unreadable. The price is that
+  a `--book` folder that's deleted after the last save looks like one that's only away, and quitting
+  says nothing of it. A book that has been spoiled since does get the warning, and one that has been
+  removed or set back is saved again.
 
 ## Rules that must always hold
 1. Every table can be won: there's a fortune that I can type, which comes true for all its diners
@@ -29,6 +30,7 @@
     cookies and solved tables.
 14. Once I've seen an evening go without a warning, it never comes back to the list, even if the game
     is killed or another is running.
+15. When I quit, everything that I played, solved or struck is in the book, or I'm told that it isn't.
 
 ## Other rules
 - "Before" and "after" take any pair of occurrences. "Lose before meet" is true if some loss is on
@@ -93,11 +95,12 @@
 - A struck evening is crossed out and not erased: the file still has its cookies.
 - Ctrl-Z is one of the other keys at the question about a strike, so it keeps the evening and doesn't
   suspend the game. Pasted text is no answer.
-- The list says "Not saved" only while a strike is waiting to be saved. A struck evening's bill says
-  "Struck" even then.
+- The list, the title page and a struck evening's bill say "Not saved" only while a strike is waiting
+  to be saved. A struck evening's verdicts say just "Struck".
 - If another game strikes the evening that I'm practicing, the practice goes on. Once this game has
   read of the strike, Esc goes back to the list.
 - In practice, a table is solved as the fortune is served, even if Esc cuts the week short. Enter
   brings the slip back just as it was typed, also from the house's fortune. Q is a letter there.
 - The key that closes the rules in practice does nothing else, and the week waits while they show.
+- Closing the terminal, or a signal such as SIGTERM, tries the last save just as quitting does.
 - Quitting exits with 0, Ctrl-C with 130, a wrong option with 2, and having no terminal with 1.

@@ -129,6 +129,8 @@ pub fn Book.listed(self, sitting: Sitting) -> Entry? {
   if entry.is_struck { none } else { entry }
 }
 
+pub fn Book.struck_count(self) -> Int { @entries.count(entry => entry.is_struck) }
+
 // Adds an evening, or else whatever is new about it. Nothing that's in the book is taken back.
 pub fn Book.put(edit self, news: Entry) {
   claim @keeps(old self)

@@ -78,3 +78,16 @@ pub fn BookFile.sync(self, edit journal: Journal) {
 
   journal.file_was_written()
 }
+
+// Syncs for the last time. It looks even if nothing is waiting, since the book may have been
+// removed or spoiled. But one that's only out of reach is taken to still have what was saved in it.
+pub fn BookFile.sync_at_exit(self, edit journal: Journal) {
+  if not journal.has_news() or (journal.is_saved and @is_out_of_reach()) { return }
+  journal.refresh()
+  @sync(edit journal)
+}
+
+fn BookFile.is_out_of_reach(self) -> Bool {
+  _ = @contents() catch e { return e is io.Error(_) }
+  false
+}

@@ -229,3 +229,15 @@ test "a strike waits while the disk is full or the book is damaged, and then goe
   expect not journal.has_unsaved_strike
   expect saved_entries() == [struck(finished("a", 1, 1)), entry_of("a", 2)]
 }
+
+test "a strike waits again if the book is set back to before it" {
+  var journal = opened()
+  save(edit journal, finished("a", 1, 1))
+  before = io.read("book")
+  strike(edit journal, finished("a", 1, 1))
+  Fs.files["book"] = before
+  Fs.free_bytes = 0
+  journal.refresh()
+  shelf().sync(edit journal)
+  expect journal.has_unsaved_strike
+}

@@ -282,7 +282,7 @@ test "the bill of a struck evening is as it was, but says so" {
   expect player.sees("The week goes by") and not player.sees("Struck")
 }
 
-test "without a file, the list warns once there's a strike, and the struck bill says Struck" {
+test "without a file, the list warns once there's a strike, and so does the struck bill" {
   var player = Player.at_title(7)
   player.game.journal = Journal.new(none)
   player.types("\r")
@@ -296,5 +296,5 @@ test "without a file, the list warns once there's a strike, and the struck bill 
   player.types("xy")
   expect player.rows()[1..] == ["The book has no evenings yet.", "Esc back Q quit Not saved"]
   player.types(escape)
-  expect player.rows().last() == "Enter another evening B book Q quit Struck"
+  expect player.rows().last() == "Enter another evening B book Q quit Struck Not saved"
 }

@@ -65,21 +65,25 @@ pub table Warning | text: Str {
 }
 
 // What the page has to say if the book won't keep what it shows.
-pub fn Game.warning(self) -> Warning? {
+pub fn Game.warnings(self) -> List<Warning> {
   if @practice is some(practice) {
     shows_verdict = practice.served is not none and not practice.shows_rules
-    return if shows_verdict and not @journal.is_saved { :not_saved } else { none }
+    return if shows_verdict and not @journal.is_saved { [:not_saved] } else { [] }
   }
 
+  of_strike: List<Warning> = if @journal.has_unsaved_strike { [:not_saved] } else { [] }
   if @reader is some(reader) {
-    shows_list = reader.evening(@journal.book.value) is none
-    return if shows_list and @journal.has_unsaved_strike { :not_saved } else { none }
+    return if reader.evening(@journal.book.value) is none { of_strike } else { [] }
   }
 
-  if @app.page is :title | :paused or @app.evening.served() is none { return none }
-  entry = @tonight() else return :not_saved
-  if entry.is_struck { return :struck }
-  if @journal.is_saved and entry.cookies == @app.evening.cookies { none } else { :not_saved }
+  if @app.page is :title { return of_strike }
+  if @app.page is :paused or @app.evening.served() is none { return [] }
+  entry = @tonight() else return [:not_saved]
+  if entry.is_struck {
+    return if @app.page is :bill { [Warning.struck] + of_strike } else { [:struck] }
+  }
+
+  if @journal.is_saved and entry.cookies == @app.evening.cookies { [] } else { [:not_saved] }
 }
 
 pub fn Game.tick(edit self) {

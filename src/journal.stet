@@ -28,6 +28,9 @@ pub fn Journal.new(take found: Book?) -> Journal {
   Journal { book: Frozen.of(found else Book.new()), has_file }
 }
 
+// Whether this run has played, solved or struck anything, saved or not.
+pub fn Journal.has_news(self) -> Bool { not @mine.is_empty() }
+
 pub fn Journal.record(edit self, news: Entry) {
   if @book.entry(news.sitting) != news { @is_saved = false }
   @book.edit_value(book => book.put(news))
@@ -110,7 +113,11 @@ pub fn Journal.file_was_read(edit self, found: Book) {
   claim @agreed_strike is none
 
   merged = @merged_into(found)
-  if merged != found { @is_saved = false }
+  if merged != found {
+    @is_saved = false
+    if merged.struck_count() > found.struck_count() { @has_unsaved_strike = true }
+  }
+
   @book = Frozen.of(merged)
   @settle_strike()
   @is_due = false
@@ -120,7 +127,7 @@ pub fn Journal.file_was_unreadable(edit self) {
   claim obeys(@book.value, old @agreed_strike, old @book.value) and @agreed_strike is none
 
   @settle_strike()
-  if not @mine.is_empty() { @is_saved = false }
+  if @has_news() { @is_saved = false }
   @is_due = false
 }
 

@@ -52,12 +52,20 @@ fn run_on_screen(edit game: Game, file: BookFile?) -> ui.Ending {
   // The player types fast, so Esc and a letter are two keys.
   options = ui.Options { uses_mouse: false, uses_alt: false }
   (ending, received) = terminal.full_screen(time_to_stop, screen => with ScreenIo = screen.io() {
-    ui.run(edit game, options, (edit draft, edit provider) => with ui.View = edit provider {
+    how = ui.run(edit game, options, (edit draft, edit provider) => with ui.View = edit provider {
       view.show(edit draft, here.to_local(Clock.now()).date, (edit journal) => {
         if file is some(kept) { kept.sync(edit journal) }
       })
     })
+
+    // This comes before the terminal is put back, so that a second Ctrl-C can't cut it short.
+    if file is some(kept) { as_cleanup(() => kept.sync_at_exit(edit game.journal)) }
+    how
   })
+
+  if not game.journal.is_saved {
+    io.print_error("fortunes: not everything was saved in your book")
+  }
 
   // If a signal stopped the program, it exits by that signal once main has returned.
   if received is some(signal) { Signals.exit_with_signal(signal) }

@@ -44,9 +44,11 @@ pub fn draw_title(edit frame: Frame, can_save: Bool) {
   }
 }
 
-// This goes beside the keys of a verdict, the bill or the list of evenings.
-pub fn draw_warning(edit frame: Frame, warning: Warning) {
-  frame.put(70, keys_row, warning.text, palette.bad)
+// These go beside the keys, with the last one at the right.
+pub fn draw_warnings(edit frame: Frame, warnings: [Warning]) {
+  for at, warning in warnings.reversed() {
+    frame.put(70 - 9 * at, keys_row, warning.text, palette.bad)
+  }
 }
 
 // This is also the pause page, since it hides the weeks.

@@ -64,7 +64,7 @@ fn draw(edit frame: Frame, game: Game) {
     draw_evening(edit frame, game)
   }
 
-  if game.warning() is some(warning) { pages.draw_warning(edit frame, warning) }
+  pages.draw_warnings(edit frame, game.warnings())
 }
 
 fn draw_evening(edit frame: Frame, game: Game) {
