@@ -467,3 +467,34 @@ test "with a file that isn't a book, quitting warns only if something was played
     expect game.last_words() == not_everything and read_file(shelf_book) == "hello"
   })
 }
+
+test "with the book's folder away, a strike leaves the other evenings and the best score"
+    with scenarios {
+  with_shelf(() => {
+    best = make_book_of_three()
+    game = browsing()
+    take_folder_away()
+    game.strike()
+    expect game.seeds() == "8 7" and game.shows("Best score   {best}") and game.shows("Not saved")
+    game.press(escape, "Enter start")
+    expect game.shows("Not saved")
+
+    put_folder_back()
+    game.open_book()
+    expect game.seeds() == "8 7" and not game.shows("Not saved")
+    game.quit()
+    expect browsing().seeds() == "8 7"
+  })
+}
+
+test "an evening that's played with the folder away doesn't displace the best score"
+    with scenarios {
+  scenarios.run(main.main, autostart: false, files: [(shelf_book, old_book())], () => {
+    game = on_shelf(8)
+    take_folder_away()
+    game.play_evening(["r b f"])
+    expect game.shows("Previous best   580")
+    game.open_book()
+    expect game.shows("Best score   580")
+  })
+}
