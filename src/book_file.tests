@@ -1,3 +1,4 @@
+import file_details
 import sim
 import system { FakeDisk }
 import tasks
@@ -240,4 +241,17 @@ test "a strike waits again if the book is set back to before it" {
   journal.refresh()
   shelf().sync(edit journal)
   expect journal.has_unsaved_strike
+}
+
+test "a book that --book names is missing only from a folder that's there, even behind a link" {
+  io.make_folders("there")
+  io.save("plain", "hello")
+  (path, expected) = each<(Path, Book?)>(
+    ("there/book", Book.new()),
+    ("gone/book", none),
+    ("there/gone/book", none),
+    ("plain/book", none),
+  )
+  file_details.make_symlink(path, "link")
+  expect BookFile { path }.read() == expected and BookFile { path: "link" }.read() == expected
 }

@@ -29,7 +29,9 @@ pub fn put_folder_back() { on_machine(() => io.rename("away", "shelf")) }
 pub fn copy_of_book() -> List<u8> { read_file_bytes(shelf_book) else panic("there's no book") }
 
 // What can keep a game from its book.
-pub type Trouble = cut_short | overwritten | denied | disk_full
+pub type Trouble = cut_short | overwritten | denied | folder_away | disk_full
+
+pub fn Trouble.stops_reading(self) -> Bool { self is not :disk_full }
 
 // Puts things right afterwards, and checks that no game has touched the file meanwhile.
 pub fn Trouble.during(self, scene: fn()) {
@@ -38,6 +40,7 @@ pub fn Trouble.during(self, scene: fn()) {
     :cut_short => write_file(shelf_book, good[..good.size / 2])
     :overwritten => write_file(shelf_book, "hello")
     :denied => main_host().edit_disk(disk => { disk.denied = [shelf_book] })
+    :folder_away => take_folder_away()
     :disk_full => set_disk_fault(:full, optional: true)
   }
 
@@ -47,6 +50,7 @@ pub fn Trouble.during(self, scene: fn()) {
   match self {
     :cut_short | :overwritten => write_file(shelf_book, good)
     :denied => main_host().edit_disk(disk => { disk.denied = [] })
+    :folder_away => put_folder_back()
     :disk_full => set_disk_fault(:ok)
   }
 }

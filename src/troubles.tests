@@ -104,3 +104,52 @@ test "Q in a window that's too small saves too, and so does closing the terminal
     expect News.cookie.is_in_book()
   })
 }
+
+// From where `make` left off, opens the book afresh, and returns the list without its keys.
+fn News.list(self, game: Running) -> List<Text> {
+  if self is :solved { game.press("{escape}{escape}", "Enter start") }
+  if self is :cookie {
+    game.press("\r", "Tab see")
+    game.play_evening([])
+  }
+
+  game.press("b", "Your book of evenings")
+  rows = game.rows()
+  rows[..rows.size - 1]
+}
+
+test "in any trouble, the list and the best score are just what they'd be without it"
+    with scenarios {
+  set_time_limit(120s)
+  with_shelf(() => {
+    news = each(News.cookie, News.solved, News.strike)
+    untroubled = news.prepare()
+    news.make(untroubled)
+    expected = news.list(untroubled)
+    expect expected[0] == "Your book of evenings Best score 580"
+
+    game = news.prepare()
+    each(Trouble.all).during(() => {
+      news.make(game)
+      expect news.list(game) == expected
+    })
+  })
+}
+
+test "an empty list says whether the book can be opened, from the start or since" with scenarios {
+  with_shelf(() => {
+    write_file(shelf_book, old_book())
+    on_shelf(8).press("bxyxy", "no evenings")
+    early = on_shelf(8)
+    trouble = each(Trouble.all)
+    trouble.during(() => {
+      for game in [early, on_shelf(8)] {
+        game.press("b", "Your book of evenings")
+        expect game.shows("Your book can't be opened.") == trouble.stops_reading()
+        expect game.shows("The book has no evenings yet.") != trouble.stops_reading()
+      }
+    })
+
+    early.press("{escape}b", "The book has no evenings yet.")
+  })
+}
