@@ -88,10 +88,13 @@
   for the whole run, and every verdict and bill says "Not saved".
 - "Not saved" shows from the moment that a cookie is served, in practice too. What wasn't saved is
   tried again whenever the book is next read, and the warning goes once all of it is in.
-- A save fails if another game holds the book for three seconds, if the book has been damaged since
-  the start, or if the folder of a `--book` file is missing. The usual folder is made when needed.
-- If the book is removed during a run, the evenings that this run played, struck or solved a table of
-  go into a new one, and the struck ones stay struck.
+- A save fails if another game holds the book for three seconds, or if the book can't be read. The
+  usual folder is made when needed.
+- If `--book` names a link, the folder that has to be there is the one that the link leads into.
+- An empty list in a book that can be read, but not written, still says that it has no evenings.
+- If the book is removed during a run, from a folder that's still there or along with the usual
+  folder, the evenings that this run played, struck or solved a table of go into a new one, and the
+  struck ones stay struck.
 - A struck evening is crossed out and not erased: the file still has its cookies.
 - Ctrl-Z is one of the other keys at the question about a strike, so it keeps the evening and doesn't
   suspend the game. Pasted text is no answer.

@@ -4,6 +4,7 @@
 // only ever replaced whole, so a crash leaves the old book or the new.
 import bytes
 import crc
+import file_details
 import io
 import ./book { Book }
 import ./journal { Journal }
@@ -16,7 +17,7 @@ const longest_wait = 3s
 
 data NotABook {}
 
-// `folder` is made when the file is first saved.
+// `folder` is made when the file is first saved. Without it, the file's folder has to be there.
 pub data BookFile { path: Path, folder: Path? = none }
 
 fn encode(book: Book) -> List<u8> {
@@ -36,9 +37,23 @@ fn book_in(contents: [u8]?) -> Book {
   decode(contents else return Book.new()) else fail NotABook {}
 }
 
+// Fails if the file's folder is missing too, and isn't one that the game makes.
+fn BookFile.is_missing(self) -> Bool {
+  if io.stat(@path) is not none { return false }
+  if @folder is not none { return true }
+
+  // The player named this path in full, and a save follows the same link. The limits cover just
+  // the file, so its folder is opened for that one name.
+  file_details.with_parent(
+    file_details.resolve_link(@path),
+    (folder, name) => not folder.exists(name),
+  )
+}
+
 // Any file may have been named, so this doesn't wait on a pipe, or read all of a film.
 fn BookFile.contents(self) -> List<u8>? {
-  stat = try io.stat(@path)
+  if @is_missing() { return none }
+  stat = io.stat(@path) else fail io.error(@path, :missing)
   if stat.kind is not :file { fail NotABook {} }
   file = io.open(@path)
   if file.read_exact(0, heading.size) != heading.bytes { fail NotABook {} }

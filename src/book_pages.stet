@@ -1,6 +1,7 @@
 // The pages of the book: its evenings, and the cookies of one of them.
 import extra/tui { Frame, Style }
 import ./book { Book, Entry }
+import ./journal { Journal }
 import ./pages { draw_cookie, keys_row }
 import ./palette
 import ./party { menu }
@@ -9,7 +10,8 @@ import ./table_page { stars }
 
 const list_top = 4
 
-pub fn draw(edit frame: Frame, reader: Reader, book: Book) {
+pub fn draw(edit frame: Frame, reader: Reader, journal: Journal) {
+  book = journal.book.value
   frame.put(1, 0, "Your book of evenings", palette.gold)
   if book.best() is some(best) {
     frame.put(61, 0, "Best score {"{best}".pad_start(5)}", palette.strong)
@@ -18,15 +20,20 @@ pub fn draw(edit frame: Frame, reader: Reader, book: Book) {
   if reader.evening(book) is some(entry) {
     draw_cookies(edit frame, entry, reader.course)
   } else {
-    draw_evenings(edit frame, reader, book)
+    draw_evenings(edit frame, reader, book, journal.is_readable)
   }
 }
 
-fn draw_evenings(edit frame: Frame, reader: Reader, book: Book) {
+fn draw_evenings(edit frame: Frame, reader: Reader, book: Book, is_readable: Bool) {
   listing = reader.listing(book)
   count = listing.places.size
   if count == 0 {
-    frame.put(3, list_top, "The book has no evenings yet.", palette.plain)
+    if is_readable {
+      frame.put(3, list_top, "The book has no evenings yet.", palette.plain)
+    } else {
+      frame.put(3, list_top, "Your book can't be opened.", palette.bad)
+    }
+
     return frame.put(1, keys_row, "Esc back   Q quit", palette.faint)
   }
 

@@ -294,7 +294,7 @@ test "without a file, the list warns once there's a strike, and so does the stru
   player.types("xy")
   expect player.rows().last() == "Up/Down choose Enter open X strike Esc back Q quit Not saved"
   player.types("xy")
-  expect player.rows()[1..] == ["The book has no evenings yet.", "Esc back Q quit Not saved"]
+  expect player.rows()[1..] == ["Your book can't be opened.", "Esc back Q quit Not saved"]
   player.types(escape)
   expect player.rows().last() == "Enter another evening B book Q quit Struck Not saved"
 }

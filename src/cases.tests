@@ -315,7 +315,7 @@ test "a strike leaves a file that isn't a book alone" with scenarios {
     game.play_evening(["f", "l b f"])
     game.open_book()
     game.strike()
-    expect game.shows("no evenings") and game.shows("Not saved")
+    expect game.shows("Your book can't be opened.") and game.shows("Not saved")
     game.quit()
     expect read_file("greeting") == "hello"
   })

@@ -12,6 +12,8 @@ pub type Journal {
   mine: List<Sitting> = [],
   // Without a file, the book is only in memory.
   pub readonly has_file: Bool,
+  // The file could be read when it was last looked at.
+  pub readonly is_readable: Bool,
   // The file is known to have all of this run's news.
   pub readonly is_saved: Bool = true,
   // A strike is among the news that the file may not have.
@@ -25,7 +27,7 @@ pub type Journal {
 // `found` is none if there's no file that can be used.
 pub fn Journal.new(take found: Book?) -> Journal {
   has_file = found is not none
-  Journal { book: Frozen.of(found else Book.new()), has_file }
+  Journal { book: Frozen.of(found else Book.new()), has_file, is_readable: has_file }
 }
 
 // Whether this run has played, solved or struck anything, saved or not.
@@ -120,7 +122,7 @@ pub fn Journal.file_was_read(edit self, found: Book) {
 
   @book = Frozen.of(merged)
   @settle_strike()
-  @is_due = false
+  (@is_readable, @is_due) = (true, false)
 }
 
 pub fn Journal.file_was_unreadable(edit self) {
@@ -128,7 +130,7 @@ pub fn Journal.file_was_unreadable(edit self) {
 
   @settle_strike()
   if @has_news() { @is_saved = false }
-  @is_due = false
+  (@is_readable, @is_due) = (false, false)
 }
 
 // The file now holds this journal's book.

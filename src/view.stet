@@ -59,7 +59,7 @@ fn draw(edit frame: Frame, game: Game) {
       table_page.draw_practice(edit frame, practice)
     }
   } else if game.reader is some(reader) {
-    book_pages.draw(edit frame, reader, game.journal.book.value)
+    book_pages.draw(edit frame, reader, game.journal)
   } else {
     draw_evening(edit frame, game)
   }
