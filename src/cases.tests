@@ -498,3 +498,48 @@ test "an evening that's played with the folder away doesn't displace the best sc
     expect game.shows("Best score   580")
   })
 }
+
+// Plays seed 7, and cuts the book short. Returns the total and the book as it was.
+fn spoil_first_evening() -> (Int, List<u8>) {
+  game = on_shelf(7)
+  game.play_evening(["f", "l b f"])
+  total = game.total()
+  game.quit()
+  good = copy_of_book()
+  write_file(shelf_book, good[..good.size / 2])
+  (total, good)
+}
+
+test "a book that's mended at the title page is used" with scenarios {
+  with_shelf(() => {
+    (total_7, good) = spoil_first_evening()
+    game = on_shelf(8)
+    game.press("b", "Your book can't be opened.")
+    game.press(escape, "Enter start")
+    write_file(shelf_book, good)
+    for fortune in ["r b f", never_true, never_true, never_true] {
+      game.next_table()
+      game.serve(fortune)
+      expect not game.shows("Not saved")
+    }
+
+    game.press("\r", "Previous best   {total_7}")
+    expect game.last_words() == "" and browsing().seeds() == "8 7"
+  })
+}
+
+test "an evening that's saved late, in a mended book that has its seed, is a replay"
+    with scenarios {
+  with_shelf(() => {
+    (first_total, good) = spoil_first_evening()
+    game = on_shelf(7)
+    game.play_evening(["k b l", "l b f"])
+    total = game.total()
+    write_file(shelf_book, good)
+    expect game.last_words() == ""
+
+    again = browsing()
+    expect again.evenings() == ["7 ☆☆☆ {total} 2 of 5 replay", "7 ☆☆☆ {first_total} 1 of 5"]
+    expect total > first_total and again.shows("Best score   {first_total}")
+  })
+}
