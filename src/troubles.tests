@@ -11,7 +11,10 @@ type News = evening | cookie | solved | strike
 // Starts a game on the old book, and stops one key short of the news.
 fn News.prepare(self) -> Running {
   write_file(shelf_book, old_book())
-  game = on_shelf(8)
+  @approach(on_shelf(8))
+}
+
+fn News.approach(self, game: Running) -> Running {
   match self {
     :evening => {}
     :cookie => game.press("\rr b f", "ride a train before")
@@ -151,5 +154,36 @@ test "an empty list says whether the book can be opened, from the start or since
     })
 
     early.press("{escape}b", "The book has no evenings yet.")
+  })
+}
+
+const title_warning = "Your book can't be opened, so nothing is saved until it can."
+
+// Starts a game on the old book in trouble, which is then put right.
+fn Trouble.at_start(self) -> Running {
+  write_file(shelf_book, old_book())
+  var games = List<Running>()
+  @during(() => games.push(on_shelf(8)))
+  games[0]
+}
+
+test "whatever was wrong at the start, news is saved at once when it's been put right"
+    with scenarios {
+  with_shelf(() => {
+    news = each(News.all)
+    game = news.approach(each(Trouble.all).at_start())
+    news.make(game)
+    expect news.is_in_book() and shelved()[0].score() == 580 and game.last_words() == ""
+  })
+}
+
+test "the title page warns of a book that can't be opened, until it has been read" with scenarios {
+  with_shelf(() => {
+    trouble = each(Trouble.all)
+    game = trouble.at_start()
+    expect game.shows(title_warning) == trouble.stops_reading()
+    game.press("b", "Best score   580")
+    game.press(escape, "Enter start")
+    expect not game.shows(title_warning)
   })
 }
