@@ -72,7 +72,8 @@
 - Every table has a fortune of one omen that misses one passerby, and none that misses more.
 - Another evening uses the next seed, even if that has seven digits or makes a replay.
 - Without `--seed`, the seed is chosen at the start, from those of 0 to 999999 that the book doesn't
-  have, even as a struck evening. If it has them all, the evening is a replay.
+  have, even as a struck evening. If it has them all, the evening is a replay, and so it may be if
+  the book couldn't be opened then.
 - "Newest first" is the order in which evenings went into the book, whatever their dates. The date is
   in UTC if TZ names a zone that the machine doesn't have.
 - Other games' evenings and strikes are read whenever something is saved, at the bill, when B opens
@@ -84,8 +85,9 @@
   scored since, just as another game can play on after a strike.
 - An empty file isn't a book, and nor is a folder, a pipe or a device. A book that has been edited
   counts as damaged.
-- If the book can't be opened at the start, or has no place because HOME isn't set, nothing is saved
-  for the whole run, and every verdict and bill says "Not saved".
+- A book that has no place, because HOME isn't set, is one that can never be opened.
+- The title page doesn't watch for a mended book, so its warning stays until B. Nor does the warning
+  come back if the book is spoiled after it has been read.
 - "Not saved" shows from the moment that a cookie is served, in practice too. What wasn't saved is
   tried again whenever the book is next read, and the warning goes once all of it is in.
 - A save fails if another game holds the book for three seconds, or if the book can't be read. The

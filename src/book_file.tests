@@ -46,7 +46,7 @@ test "a missing book is an empty one, and looking at it makes no file or folder"
   var journal = Journal.new(file.read())
   journal.refresh()
   file.sync(edit journal)
-  expect journal.has_file and journal.book.entries.is_empty() and not io.exists("data")
+  expect journal.has_been_read and journal.book.entries.is_empty() and not io.exists("data")
 
   journal.record(entry_of("a", 1))
   file.sync(edit journal)
@@ -72,7 +72,7 @@ test "a file that isn't a book is left alone, whether it came before the game or
   var late = opened()
   save(edit early, entry_of("a", 1))
   save(edit late, entry_of("b", 2))
-  expect not early.is_saved and not late.is_saved and not late.has_file
+  expect not early.is_saved and not late.is_saved and not late.has_been_read
   expect late.book.entries == [entry_of("b", 2)] and io.read_text("book") == contents
 }
 

@@ -153,7 +153,7 @@ test "two games of one seed are both kept, and the one that began second is the 
 test "a file that isn't a book is left alone, and the book has this run's evenings" with scenarios {
   scenarios.run(main.main, autostart: false, files: [("greeting", "hello")], () => {
     game = Running("--book greeting --seed 7")
-    expect game.shows("nothing will be saved")
+    expect game.shows("nothing is saved until it can")
     game.play_evening([])
     expect game.shows("Not saved")
     game.open_book()
@@ -514,6 +514,7 @@ test "a book that's mended at the title page is used" with scenarios {
   with_shelf(() => {
     (total_7, good) = spoil_first_evening()
     game = on_shelf(8)
+    expect game.shows("Your book can't be opened, so nothing is saved until it can.")
     game.press("b", "Your book can't be opened.")
     game.press(escape, "Enter start")
     write_file(shelf_book, good)

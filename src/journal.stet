@@ -10,8 +10,8 @@ pub type Journal {
   pub readonly book: Frozen<Book>,
   // The evenings that this run has news of.
   mine: List<Sitting> = [],
-  // Without a file, the book is only in memory.
-  pub readonly has_file: Bool,
+  // Until the file has been read, the book has only this run's evenings.
+  pub readonly has_been_read: Bool,
   // The file could be read when it was last looked at.
   pub readonly is_readable: Bool,
   // The file is known to have all of this run's news.
@@ -24,10 +24,10 @@ pub type Journal {
   pub readonly is_due: Bool = false,
 }
 
-// `found` is none if there's no file that can be used.
+// `found` is none if the file couldn't be read.
 pub fn Journal.new(take found: Book?) -> Journal {
-  has_file = found is not none
-  Journal { book: Frozen.of(found else Book.new()), has_file, is_readable: has_file }
+  is_readable = found is not none
+  Journal { book: Frozen.of(found else Book.new()), has_been_read: is_readable, is_readable }
 }
 
 // Whether this run has played, solved or struck anything, saved or not.
@@ -53,7 +53,6 @@ pub fn Journal.record_solved(edit self, sitting: Sitting, course: Size) {
 pub fn Journal.agree_to_strike(edit self, named: Entry) {
   @agreed_strike = Strike { sitting: named.sitting, score: named.score() }
   @refresh()
-  if not @has_file { @settle_strike() }
 }
 
 // Whether `book` is `known` with the agreed evening struck, if it's listed there with the score
@@ -81,7 +80,7 @@ fn Journal.settle_strike(edit self) {
 }
 
 // Asks for what other games have saved, and for another try at what this one hasn't.
-pub fn Journal.refresh(edit self) { @is_due = @has_file }
+pub fn Journal.refresh(edit self) { @is_due = true }
 
 // The book that the file should hold, if it holds this one now.
 pub fn Journal.merged_into(self, take found: Book) -> Book {
@@ -122,7 +121,7 @@ pub fn Journal.file_was_read(edit self, found: Book) {
 
   @book = Frozen.of(merged)
   @settle_strike()
-  (@is_readable, @is_due) = (true, false)
+  (@has_been_read, @is_readable, @is_due) = (true, true, false)
 }
 
 pub fn Journal.file_was_unreadable(edit self) {

@@ -37,10 +37,10 @@ fn draw_banner(edit frame: Frame, text: Str) {
   frame.put(30, 4, "{rule}╯", palette.faint)
 }
 
-pub fn draw_title(edit frame: Frame, can_save: Bool) {
+pub fn draw_title(edit frame: Frame, has_read_book: Bool) {
   draw_rules(edit frame, "Fortunes That Come True", "Enter start   B book   Q quit")
-  if not can_save {
-    frame.put(3, 6, "Your book can't be opened, so nothing will be saved.", palette.bad)
+  if not has_read_book {
+    frame.put(3, 6, "Your book can't be opened, so nothing is saved until it can.", palette.bad)
   }
 }
 

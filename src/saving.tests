@@ -6,7 +6,7 @@ import server/scenarios { power_loss, read_file_bytes, set_disk_fault, wait }
 import ./book { Entry }
 import ./book_file
 import ./main
-import ./running { Running, never_true }
+import ./running { Running, never_true, not_everything }
 import ./samples { old_book, typed }
 
 fn at_home(scene: fn()) {
@@ -45,10 +45,20 @@ test "an evening has the local date of its first table" with scenarios {
 test "with no place for a book, the title page says so, and verdicts warn" with scenarios {
   scenarios.run(main.main, autostart: false, () => {
     game = Running("")
-    expect game.shows("nothing will be saved")
+    expect game.shows("nothing is saved until it can")
     game.next_table()
     game.serve(never_true)
     expect game.shows("Not saved")
+  })
+}
+
+test "with no place for a book, Y still strikes, and quitting says that it wasn't saved"
+    with scenarios {
+  scenarios.run(main.main, autostart: false, () => {
+    game = Running("")
+    game.play_evening([])
+    game.press("bxy", "Your book can't be opened.")
+    expect game.shows("Not saved") and game.last_words() == not_everything
   })
 }
 
