@@ -106,6 +106,7 @@
   read of the strike, Esc goes back to the list.
 - In practice, a table is solved as the fortune is served, even if Esc cuts the week short. Enter
   brings the slip back just as it was typed, also from the house's fortune. Q is a letter there.
-- The key that closes the rules in practice does nothing else, and the week waits while they show.
+- The key that closes the rules in practice does nothing else, except that Ctrl-Z also suspends the
+  game, and Ctrl-C quits. The week waits while they show.
 - Closing the terminal, or a signal such as SIGTERM, tries the last save just as quitting does.
 - Quitting exits with 0, Ctrl-C with 130, a wrong option with 2, and having no terminal with 1.
