@@ -36,11 +36,11 @@ pub fn Seat.wait_until(edit self, what: Str, is_shown: fn(Str) -> Bool) {
   }
 }
 
-// Quits from the table, by way of the pause.
-pub fn Seat.quit(self) {
+// Quits by Esc and Q, and leaves on the screen whatever was printed afterwards.
+pub fn Seat.quit(edit self) {
   @press("\x1bq")
 
   // Read to the end, since it can't end while the terminal's buffer is full.
-  while tasks.limit_waits(10s, () => @terminal.next()) is not none {}
+  while tasks.limit_waits(10s, () => @terminal.next()) is some(output) { _ = @screen.push(output) }
   if not exec.wait_for_end(@child) is :exited(0) { panic("it didn't end cleanly") }
 }
