@@ -1,10 +1,12 @@
 // The cases of the tickets about the book, played through the real main.
 import time
-import server/scenarios { read_file, read_file_bytes, set_disk_fault, wait, write_file }
+import server/scenarios {
+  read_file, read_file_bytes, remove_file, set_disk_fault, wait, write_file,
+}
 import ./main
 import ./onlooker { last_number }
 import ./running { Running, ctrl_c, never_true, not_everything }
-import ./samples { old_book, struck }
+import ./samples { old_book, struck, typed }
 import ./shelf {
   copy_of_book, on_shelf, put_folder_back, shelf_book, shelved, take_folder_away, with_shelf,
 }
@@ -542,5 +544,76 @@ test "an evening that's saved late, in a mended book that has its seed, is a rep
     again = browsing()
     expect again.evenings() == ["7 ☆☆☆ {total} 2 of 5 replay", "7 ☆☆☆ {first_total} 1 of 5"]
     expect total > first_total and again.shows("Best score   {first_total}")
+  })
+}
+
+test "a bill that's waiting says Struck only once its game has read of another's strike"
+    with scenarios {
+  with_shelf(() => {
+    first = on_shelf(7)
+    first.play_evening(["f", "l b f"])
+    browsing().strike()
+    wait(1s)
+    expect first.rows().last() == "Enter another evening B book Q quit"
+    first.open_book()
+    expect not first.shows("Not saved")
+    first.press(escape, "Total")
+    expect first.rows().last() == "Enter another evening B book Q quit Struck"
+  })
+}
+
+test "while a strike waits, the list and a practice verdict warn, and the pages between don't"
+    with scenarios {
+  with_shelf(() => {
+    _ = make_book_of_three()
+    game = browsing()
+    take_folder_away()
+    game.strike()
+    expect game.seeds() == "8 7" and game.shows("Not saved")
+    game.press("\r", "Enter practice")
+    expect game.seeds() == "8" and not game.shows("Not saved")
+    game.press("\r", "Table 1 of 8")
+    expect not game.shows("Not saved")
+    game.serve(never_true)
+    expect game.shows("Not saved")
+    game.press("?", "There's no clock in practice")
+    expect not game.shows("Not saved")
+  })
+}
+
+test "if the book is removed before X or Y, nothing is asked or struck, and no book is made"
+    with scenarios {
+  with_shelf(() => {
+    _ = make_book_of_three()
+    game = browsing()
+    key = each("x", "y")
+    if key == "y" { game.press("x", "seed 9, score 0?") }
+    remove_file(shelf_book)
+    game.press(key, "The book has no evenings yet.")
+    expect not game.shows("Strike the")
+    expect game.last_words() == "" and read_file_bytes(shelf_book) is none
+  })
+}
+
+test "a strike that had to wait goes in whatever was scored since, and later cookies still do"
+    with scenarios {
+  with_shelf(() => {
+    first = on_shelf(7)
+    first.next_table()
+    second = browsing()
+    take_folder_away()
+    second.press("x", "seed 7, score 0?")
+    second.press("y", "Not saved")
+    put_folder_back()
+    first.serve("f")
+    expect second.last_words() == "" and browsing().shows("The book has no evenings yet.")
+
+    first.next_table()
+    first.serve("l b f")
+    expect first.shows("Struck") and not first.shows("Not saved")
+    [entry] = shelved() else panic("there's one evening")
+    expect entry.is_struck
+    expect entry.cookies.map(cookie => cookie.fortune())
+      == [typed("f").fortune(), typed("l b f").fortune()]
   })
 }

@@ -135,3 +135,17 @@ test "each table is practiced as it was dealt, and judged as the screen says" (
   player.types(escape)
   expect player.rows() == bill and player.entries()[0].score() == 0
 }
+
+test "the house's fortune stays through Ctrl-U and the rules" {
+  var player = practicing()
+  player.tries("f")
+  player.types("\t")
+  house = player.frame().text()
+  expect house.contains("The house's fortune")
+  player.types(ctrl_u)
+  expect player.frame().text() == house
+  player.types("?")
+  expect player.sees("There's no clock in practice")
+  player.types("\r")
+  expect player.frame().text() == house
+}

@@ -1,13 +1,15 @@
 // Runs the real main on a simulated machine, and looks at what it saves.
+import io
 import sim
 import tasks
 import time
-import server/scenarios { power_loss, read_file_bytes, set_disk_fault, wait }
+import server/scenarios { power_loss, read_file_bytes, set_disk_fault, wait, write_file }
 import ./book { Entry }
 import ./book_file
 import ./main
 import ./running { Running, never_true, not_everything }
 import ./samples { old_book, typed }
+import ./shelf { on_machine }
 
 fn at_home(scene: fn()) {
   scenarios.run(main.main, autostart: false, settings: ["HOME=/home/me"], scene)
@@ -29,6 +31,18 @@ test "the book is where --book says, or else in the user's place for data" with 
   scenarios.run(main.main, autostart: false, settings: ["HOME=/home/me", xdg], () => {
     Running(arguments).next_table()
     expect entries_in(path) is [entry] and 0 <= entry.sitting.seed <= 999_999
+  })
+}
+
+test "LOCALAPPDATA comes before HOME, and XDG_DATA_HOME before both" with scenarios {
+  (xdg, path) = each(("", "/local/fortunes/book"), ("/xdg", "/xdg/fortunes/book"))
+  settings: List<Text> = ["HOME=/home/me", "LOCALAPPDATA=/local", "XDG_DATA_HOME={xdg}"]
+  scenarios.run(main.main, autostart: false, settings: settings, () => {
+    if not xdg.is_empty() { write_file("/local/fortunes/book", old_book()) }
+    Running("--seed 21").next_table()
+    expect entries_in(path) is [entry] and entry.sitting.seed == 21
+    expect xdg.is_empty() or read_file_bytes("/local/fortunes/book") == old_book()
+    on_machine(() => { expect not io.exists("/home/me") })
   })
 }
 
@@ -171,5 +185,30 @@ test "whatever fails as one game strikes an evening and another plays it, a stri
     expect [first, second] == before[..2] and doomed.sitting == before[2].sitting
     expect doomed.is_struck or not was_gone
     expect doomed.cookies.size == 1 or not was_kept
+  })
+}
+
+test "if nothing fails as one game strikes an evening and another plays it, the file gets both"
+    with scenarios {
+  set_time_limit(120s)
+  scenarios.run(main.main, autostart: false, files: [("book", old_book())], () => {
+    player = Running("--book book --seed 30")
+    player.next_table()
+    striker = Running("--book book")
+    striker.press("bx", "seed 30, score 0?")
+    sim.set_max_delay(5ms)  // After three seconds, a save rightly gives up its wait.
+    simulate(only: [], () => {
+      striker.process.type_text("y")
+      player.process.type_text("{never_true}\r")
+      wait(1s)
+    })
+
+    // The verdict says "Struck" if the strike came first, and its cookie is saved all the same.
+    expect player.shows("The week goes by") and not player.shows("Not saved")
+    expect striker.shows("X strike") and not striker.shows("Not saved")
+    power_loss()
+    [_, _, doomed] = entries_in("book") else panic("an evening was lost or added")
+    expect doomed.is_struck
+    expect doomed.cookies.map(cookie => cookie.fortune()) == [typed(never_true).fortune()]
   })
 }

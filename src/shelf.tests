@@ -8,7 +8,7 @@ import ./running { Running }
 
 pub const shelf_book = "shelf/book"
 
-fn on_machine(change: fn() fails io.Error) {
+pub fn on_machine(change: fn() fails io.Error) {
   main_host().run_function(() => change() catch e { panic("{e}") })
 }
 

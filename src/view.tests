@@ -683,3 +683,53 @@ test "an evening goes in with its first table, and each cookie as it's served" {
   player.types("\rl b f\r")
   expect player.game.tonight()?.score() == 390
 }
+
+test "the bill's farewell goes by the total" {
+  bold: [Str] = ["k b l", "l b f", "b b h", "s b l", "l w f", "n s af k"]
+  (bold_tables, total, farewell) = each(
+    (0, 0, "You will try something bolder"),
+    (4, 1760, "You will be asked back"),
+    (6, 2840, "You will be the talk of the town"),
+  )
+  var player = Player.new(7)
+  player.plays_out(List.filled_by(8, at => if at < bold_tables { bold[at] } else { "n s u s" }))
+  expect player.rows().has("★★★ Total {total}") and player.sees(farewell)
+}
+
+test "Next word says when the slip is full" {
+  var player = Player.new()
+  player.types("l an m u s")
+  expect player.rows().has("Next word: none, since the slip is full")
+}
+
+test "the cookie is soft down to 51 seconds, firm down to 16, and then crisp" {
+  (seconds, texture) = each((51, "soft"), (50, "firm"), (16, "firm"), (15, "crisp"))
+  var player = Player.new()
+  player.skips(1s * (90 - seconds))
+  expect player.looks().seconds == seconds and player.sees("Cookie is {texture}")
+}
+
+test "? takes back a refusal like any other key, and shows no rules in an evening" {
+  var player = Player.new(7)
+  player.types("l b")
+  writing = player.frame().text()
+  player.types("\r")
+  expect player.sees("That fortune isn't finished yet.")
+  player.types("?")
+  expect player.frame().text() == writing and not player.sees("isn't finished")
+}
+
+test "the house's fortune stays through Ctrl-U and a pause" {
+  var player = Player.new(7)
+  player.types("l b\r?{ctrl_u}f\r")
+  player.skips(3s)
+  player.types("\t")
+  house = player.frame().text()
+  expect house.contains("The house's fortune") and house.contains("Score   190")
+  player.types(ctrl_u)
+  expect player.frame().text() == house
+  player.types(escape)
+  expect player.sees("The cookie will wait")
+  player.types("\r")
+  expect player.frame().text() == house
+}
