@@ -68,13 +68,13 @@ pub fn BookFile.read(self) -> Book? {
 // Brings the journal and the file up to date with each other, if that's due. If it fails, the
 // journal says that it isn't saved.
 pub fn BookFile.sync(self, edit journal: Journal) {
-  if not journal.is_due { return }
+  if not journal.is_due() { return }
 
   // Reading takes no turn, so other games' evenings are seen even if nothing can be written.
   found = @read() else return journal.file_was_unreadable()
   unsynced = journal
   journal.file_was_read(found)
-  if journal.is_saved { return }
+  if journal.is_saved() { return }
 
   if found.entries.is_empty() and @folder is some(folder) {
     io.make_folders(folder) catch _ { return }
@@ -97,8 +97,8 @@ pub fn BookFile.sync(self, edit journal: Journal) {
 // Syncs for the last time. It looks even if nothing is waiting, since the book may have been
 // removed or spoiled. But one that's only out of reach is taken to still have what was saved in it.
 pub fn BookFile.sync_at_exit(self, edit journal: Journal) {
-  if not journal.has_news() or (journal.is_saved and @is_out_of_reach()) { return }
-  journal.refresh()
+  if not journal.has_news() or (journal.is_saved() and @is_out_of_reach()) { return }
+  journal.request_sync()
   @sync(edit journal)
 }
 

@@ -28,7 +28,7 @@ test "any cookies are read back as they were saved" (seed: Int, cookies: [Cookie
   var journal = opened()
   entry = Entry { ..entry_of("a", seed, cookies), mastered: [2] }
   save(edit journal, entry)
-  expect journal.is_saved and saved_entries() == [entry]
+  expect journal.is_saved() and saved_entries() == [entry]
 }
 
 test "a book that an earlier version saved opens with everything in it" {
@@ -44,13 +44,13 @@ test "a book that an earlier version saved opens with everything in it" {
 test "a missing book is an empty one, and looking at it makes no file or folder" {
   file = BookFile { path: "data/book", folder: "data" }
   var journal = Journal.new(file.read())
-  journal.refresh()
+  journal.request_sync()
   file.sync(edit journal)
-  expect journal.has_been_read and journal.book.entries.is_empty() and not io.exists("data")
+  expect journal.has_been_read() and journal.book.entries.is_empty() and not io.exists("data")
 
   journal.record(entry_of("a", 1))
   file.sync(edit journal)
-  expect journal.is_saved and io.exists("data/book")
+  expect journal.is_saved() and io.exists("data/book")
 }
 
 test "a book with any byte changed, cut short anywhere or added to isn't read" {
@@ -72,7 +72,7 @@ test "a file that isn't a book is left alone, whether it came before the game or
   var late = opened()
   save(edit early, entry_of("a", 1))
   save(edit late, entry_of("b", 2))
-  expect not early.is_saved and not late.is_saved and not late.has_been_read
+  expect not early.is_saved() and not late.is_saved() and not late.has_been_read()
   expect late.book.entries == [entry_of("b", 2)] and io.read_text("book") == contents
 }
 
@@ -91,11 +91,11 @@ test "what a full disk refused goes in with the next save" {
   save(edit journal, entry_of("a", 1, [missing(1)]))
   Fs.free_bytes = 0
   save(edit journal, finished("a", 1, 1))
-  expect not journal.is_saved and saved_entries() == [entry_of("a", 1, [missing(1)])]
+  expect not journal.is_saved() and saved_entries() == [entry_of("a", 1, [missing(1)])]
 
   Fs.free_bytes = 1 << 20
   save(edit journal, entry_of("a", 2))
-  expect journal.is_saved and saved_entries() == [finished("a", 1, 1), entry_of("a", 2)]
+  expect journal.is_saved() and saved_entries() == [finished("a", 1, 1), entry_of("a", 2)]
 }
 
 test "another game's first sitting makes a replay, even of an evening that can't be saved" {
@@ -103,7 +103,7 @@ test "another game's first sitting makes a replay, even of an evening that can't
   save(edit first, entry_of("a", 30))
   Fs.free_bytes = 0
   save(edit second, finished("b", 30, 3))
-  expect not second.is_saved and second.book.best() is none
+  expect not second.is_saved() and second.book.best() is none
   expect second.book.entries.map(entry => entry.is_replay) == [false, true]
 }
 
@@ -111,9 +111,9 @@ test "a book that's all saved needn't be written to be read again" {
   var journal = opened()
   save(edit journal, finished("a", 1, 1))
   changes = Fs.changes_tried
-  journal.refresh()
+  journal.request_sync()
   shelf().sync(edit journal)
-  expect journal.is_saved and Fs.changes_tried == changes
+  expect journal.is_saved() and Fs.changes_tried == changes
 }
 
 test "if the book is removed, this run's evenings go into a new one" {
@@ -122,7 +122,7 @@ test "if the book is removed, this run's evenings go into a new one" {
   var journal = opened()
   save(edit journal, finished("b", 7, 3))
   io.remove("book")
-  journal.refresh()
+  journal.request_sync()
   shelf().sync(edit journal)
   expect saved_entries() == [Entry { ..finished("b", 7, 3), is_replay: true }]
 }
@@ -132,7 +132,7 @@ fn play_a_table(run: Str) -> Bool {
   var journal = opened()
   save(edit journal, entry_of(run, 30))
   save(edit journal, entry_of(run, 30, [missing(1)]))
-  journal.is_saved
+  journal.is_saved()
 }
 
 test "in whatever order three games save, each is kept, and only the first isn't a replay" {
@@ -162,7 +162,7 @@ test "a power cut at any point of a save leaves the old book or the new" {
   save(edit journal, finished("a", 1, 1))
   Disk.restart(each(0..10))
   expect saved_entries() == [finished("a", 1, 1)]
-    or (not journal.is_saved and saved_entries() == [entry_of("a", 1)])
+    or (not journal.is_saved() and saved_entries() == [entry_of("a", 1)])
 }
 
 test "a strike is kept when the book is removed, and goes into the new one" {
@@ -171,7 +171,7 @@ test "a strike is kept when the book is removed, and goes into the new one" {
   var journal = opened()
   strike(edit journal, finished("a", 7, 1))
   io.remove("book")
-  journal.refresh()
+  journal.request_sync()
   shelf().sync(edit journal)
   save(edit earlier, entry_of("a", 8))
   expect saved_entries() == [struck(finished("a", 7, 1)), entry_of("a", 8)]
@@ -194,7 +194,7 @@ test "in whatever order games strike, play and practice one evening, it alone en
     }
 
     shelf().sync(edit journal)
-    journal.is_saved
+    journal.is_saved()
   }))
 
   expect are_saved == [true, true, true, true]
@@ -211,7 +211,7 @@ test "a power cut at any point of a strike loses nothing else, and keeps it if i
   strike(edit journal, doomed)
   Disk.restart(each(0..10))
   expect saved_entries() == [struck(doomed), other]
-    or (journal.has_unsaved_strike and saved_entries() == [doomed, other])
+    or (journal.has_unsaved_strike() and saved_entries() == [doomed, other])
 }
 
 test "a strike waits while the disk is full or the book is damaged, and then goes in" {
@@ -221,13 +221,13 @@ test "a strike waits while the disk is full or the book is damaged, and then goe
   if each(false, true) { Fs.free_bytes = 0 } else { Fs.files["book"] = good + [0] }
   before = io.read("book")
   strike(edit journal, finished("a", 1, 1))
-  expect journal.has_unsaved_strike and journal.book.entries == [struck(finished("a", 1, 1))]
+  expect journal.has_unsaved_strike() and journal.book.entries == [struck(finished("a", 1, 1))]
   expect io.read("book") == before
 
   Fs.free_bytes = 1 << 20
   Fs.files["book"] = good
   save(edit journal, entry_of("a", 2))
-  expect not journal.has_unsaved_strike
+  expect not journal.has_unsaved_strike()
   expect saved_entries() == [struck(finished("a", 1, 1)), entry_of("a", 2)]
 }
 
@@ -238,9 +238,9 @@ test "a strike waits again if the book is set back to before it" {
   strike(edit journal, finished("a", 1, 1))
   Fs.files["book"] = before
   Fs.free_bytes = 0
-  journal.refresh()
+  journal.request_sync()
   shelf().sync(edit journal)
-  expect journal.has_unsaved_strike
+  expect journal.has_unsaved_strike()
 }
 
 test "a book that --book names is missing only from a folder that's there, even behind a link" {

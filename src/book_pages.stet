@@ -20,7 +20,7 @@ pub fn draw(edit frame: Frame, reader: Reader, journal: Journal) {
   if reader.evening(book) is some(entry) {
     draw_cookies(edit frame, entry, reader.course)
   } else {
-    draw_evenings(edit frame, reader, book, journal.is_readable)
+    draw_evenings(edit frame, reader, book, journal.is_readable())
   }
 }
 

@@ -30,7 +30,7 @@ spec fn Game.scores_as(self, other: Game) -> Bool {
 // Whether the same evenings are struck, or about to be.
 spec fn Game.strikes_as(self, other: Game) -> Bool {
   @journal.book.value.strikes_as(other.journal.book.value)
-    and @journal.agreed_strike == other.journal.agreed_strike
+    and @journal.agreed_strike() == other.journal.agreed_strike()
 }
 
 spec fn ticked(app: App) -> App {
@@ -68,10 +68,10 @@ pub table Warning | text: Str {
 pub fn Game.warnings(self) -> List<Warning> {
   if @practice is some(practice) {
     shows_verdict = practice.served is not none and not practice.shows_rules
-    return if shows_verdict and not @journal.is_saved { [:not_saved] } else { [] }
+    return if shows_verdict and not @journal.is_saved() { [:not_saved] } else { [] }
   }
 
-  of_strike: List<Warning> = if @journal.has_unsaved_strike { [:not_saved] } else { [] }
+  of_strike: List<Warning> = if @journal.has_unsaved_strike() { [:not_saved] } else { [] }
   if @reader is some(reader) {
     return if reader.evening(@journal.book.value) is none { of_strike } else { [] }
   }
@@ -83,7 +83,7 @@ pub fn Game.warnings(self) -> List<Warning> {
     return if @app.page is :bill { [Warning.struck] + of_strike } else { [:struck] }
   }
 
-  if @journal.is_saved and entry.cookies == @app.evening.cookies { [] } else { [:not_saved] }
+  if @journal.is_saved() and entry.cookies == @app.evening.cookies { [] } else { [:not_saved] }
 }
 
 pub fn Game.tick(edit self) {
@@ -103,11 +103,11 @@ pub fn Game.press(edit self, key: Key, today: Date) {
 
   // Y agrees to strike the evening and the score that the question named, and no other key agrees
   // to anything. It's the journal that strikes, once it has looked at the file.
-  claim @journal.agreed_strike
+  claim @journal.agreed_strike()
     == if (old self).question() is some(named) and key is :char('y' | 'Y') {
       Strike { sitting: named.sitting, score: named.score() }
     } else {
-      old @journal.agreed_strike
+      (old @journal).agreed_strike()
     }
 
   claim @journal.book.value.strikes_as(old @journal.book.value)
@@ -129,7 +129,7 @@ pub fn Game.press(edit self, key: Key, today: Date) {
     @press_in_book(key)
   } else if @app.page is :title | :bill and key is :char('b' | 'B') {
     @reader = Reader.new()
-    @journal.refresh()
+    @journal.request_sync()
   } else {
     @press_in_evening(key, today)
   }
@@ -155,7 +155,7 @@ fn Game.press_in_book(edit self, key: Key) {
     }
     else => {
       reader.press(key, @journal.book.value)
-      if reader.question(@journal.book.value) is not none { @journal.refresh() }
+      if reader.question(@journal.book.value) is not none { @journal.request_sync() }
     }
   }
 }
@@ -182,7 +182,7 @@ fn Game.press_in_evening(edit self, key: Key, today: Date) {
   match (page, @app.page) {
     // allow(slow-guard): there are no cookies to count yet.
     (:title | :bill, :table) => @journal.record(Entry { sitting: @sitting(), date: today })
-    (:table, :bill) => @journal.refresh()
+    (:table, :bill) => @journal.request_sync()
     else => if @app.evening.cookies.size > served { @record_cookies() }
   }
 }

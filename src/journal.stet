@@ -5,39 +5,66 @@ import ./book { Book, Entry, Sitting }
 // An evening that the player has agreed to strike, and the score that the question named.
 pub data Strike { sitting: Sitting, score: Int }
 
+// What came of the latest try at reading the file.
+type Access =
+  | never_read  // Every try has failed, so the book has only this run's evenings.
+  | readable
+  | unreadable  // The book is as it was last read, with this run's news.
+
+// What the file may not have.
+type Unsaved =
+  | nothing
+  | news    // There are evenings, cookies or solved tables, but no strike.
+  | strike  // There's a strike, and perhaps other news too.
+
+// What the next sync has to do.
+type Request =
+  | sync            // Read the file, and write it if need be.
+  | strike(Strike)  // The same, and carry out or drop this strike once the file has been looked at.
+
+// A key records its news here and requests a sync, which comes before anything more is drawn.
 pub type Journal {
   // The state is copied for every key and tick, so a long book is shared.
   pub readonly book: Frozen<Book>,
   // The evenings that this run has news of.
   mine: List<Sitting> = [],
-  // Until the file has been read, the book has only this run's evenings.
-  pub readonly has_been_read: Bool,
-  // The file could be read when it was last looked at.
-  pub readonly is_readable: Bool,
-  // The file is known to have all of this run's news.
-  pub readonly is_saved: Bool = true,
-  // A strike is among the news that the file may not have.
-  pub readonly has_unsaved_strike: Bool = false,
-  // This is carried out or dropped as soon as the file has been looked at.
-  pub readonly agreed_strike: Strike? = none,
-  // The file is to be read, and written if need be, before anything more is drawn.
-  pub readonly is_due: Bool = false,
+  access: Access,
+  unsaved: Unsaved = :nothing,
+  request: Request? = none,
 }
 
 // `found` is none if the file couldn't be read.
 pub fn Journal.new(take found: Book?) -> Journal {
-  is_readable = found is not none
-  Journal { book: Frozen.of(found else Book.new()), has_been_read: is_readable, is_readable }
+  access = if found is none { Access.never_read } else { Access.readable }
+  Journal { book: Frozen.of(found else Book.new()), access }
+}
+
+pub fn Journal.has_been_read(self) -> Bool { @access is not :never_read }
+
+pub fn Journal.is_readable(self) -> Bool { @access is :readable }
+
+pub fn Journal.is_saved(self) -> Bool { @unsaved is :nothing }
+
+pub fn Journal.has_unsaved_strike(self) -> Bool { @unsaved is :strike }
+
+pub fn Journal.is_due(self) -> Bool { @request is not none }
+
+pub fn Journal.agreed_strike(self) -> Strike? {
+  if @request is some(:strike(agreed)) { agreed } else { none }
 }
 
 // Whether this run has played, solved or struck anything, saved or not.
 pub fn Journal.has_news(self) -> Bool { not @mine.is_empty() }
 
+fn Journal.mark_unsaved(edit self) {
+  if @unsaved is :nothing { @unsaved = :news }
+}
+
 pub fn Journal.record(edit self, news: Entry) {
-  if @book.entry(news.sitting) != news { @is_saved = false }
+  if @book.entry(news.sitting) != news { @mark_unsaved() }
   @book.edit_value(book => book.put(news))
   @mine.push_unique(news.sitting)
-  @refresh()
+  @request_sync()
 }
 
 pub fn Journal.record_solved(edit self, sitting: Sitting, course: Size) {
@@ -51,8 +78,7 @@ pub fn Journal.record_solved(edit self, sitting: Sitting, course: Size) {
 
 // Nothing is struck yet, since another game may have added to the evening.
 pub fn Journal.agree_to_strike(edit self, named: Entry) {
-  @agreed_strike = Strike { sitting: named.sitting, score: named.score() }
-  @refresh()
+  @request = :strike(Strike { sitting: named.sitting, score: named.score() })
 }
 
 // Whether `book` is `known` with the agreed evening struck, if it's listed there with the score
@@ -69,18 +95,20 @@ spec fn obeys(book: Book, agreed: Strike?, known: Book) -> Bool {
 }
 
 fn Journal.settle_strike(edit self) {
-  claim obeys(@book.value, old @agreed_strike, old @book.value) and @agreed_strike is none
+  claim obeys(@book.value, (old self).agreed_strike(), old @book.value)
 
-  strike = @agreed_strike.take() else return
+  strike = @agreed_strike() else return
   var entry = @book.listed(strike.sitting) else return
   if entry.score() != strike.score { return }
   entry.is_struck = true
   @record(entry)
-  @has_unsaved_strike = true
+  @unsaved = :strike
 }
 
-// Asks for what other games have saved, and for another try at what this one hasn't.
-pub fn Journal.refresh(edit self) { @is_due = true }
+// The next sync will bring what other games have saved, and try again to save what this one hasn't.
+pub fn Journal.request_sync(edit self) {
+  if @request is none { @request = :sync }
+}
 
 // The book that the file should hold, if it holds this one now.
 pub fn Journal.merged_into(self, take found: Book) -> Book {
@@ -110,27 +138,28 @@ pub fn Journal.merged_into(self, take found: Book) -> Book {
 }
 
 pub fn Journal.file_was_read(edit self, found: Book) {
-  claim obeys(@book.value, old @agreed_strike, (old self).merged_into(found))
-  claim @agreed_strike is none
+  claim obeys(@book.value, (old self).agreed_strike(), (old self).merged_into(found))
+  claim @request is none
 
   merged = @merged_into(found)
   if merged != found {
-    @is_saved = false
-    if merged.struck_count() > found.struck_count() { @has_unsaved_strike = true }
+    @mark_unsaved()
+    if merged.struck_count() > found.struck_count() { @unsaved = :strike }
   }
 
   @book = Frozen.of(merged)
   @settle_strike()
-  (@has_been_read, @is_readable, @is_due) = (true, true, false)
+  (@access, @request) = (:readable, none)
 }
 
 pub fn Journal.file_was_unreadable(edit self) {
-  claim obeys(@book.value, old @agreed_strike, old @book.value) and @agreed_strike is none
+  claim obeys(@book.value, (old self).agreed_strike(), old @book.value) and @request is none
 
   @settle_strike()
-  if @has_news() { @is_saved = false }
-  (@is_readable, @is_due) = (false, false)
+  if @has_news() { @mark_unsaved() }
+  if @access is :readable { @access = :unreadable }
+  @request = none
 }
 
 // The file now holds this journal's book.
-pub fn Journal.file_was_written(edit self) { (@is_saved, @has_unsaved_strike) = (true, false) }
+pub fn Journal.file_was_written(edit self) { @unsaved = :nothing }

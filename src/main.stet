@@ -63,7 +63,7 @@ fn run_on_screen(edit game: Game, file: BookFile?) -> ui.Ending {
     how
   })
 
-  if not game.journal.is_saved {
+  if not game.journal.is_saved() {
     io.print_error("fortunes: not everything was saved in your book")
   }
 

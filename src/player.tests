@@ -29,8 +29,8 @@ pub fn Player.new(seed: Int = 1) -> Player {
 
 // The book stays in memory, and every save succeeds unless the journal began without a file.
 fn pretend_to_save(edit journal: Journal) {
-  if not journal.is_due { return }
-  if not journal.is_readable { return journal.file_was_unreadable() }
+  if not journal.is_due() { return }
+  if not journal.is_readable() { return journal.file_was_unreadable() }
   journal.file_was_read(journal.book.value)
   journal.file_was_written()
 }

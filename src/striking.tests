@@ -23,7 +23,7 @@ fn rival_saves(news: Entry) -> Entry {
   var journal = Journal.new(file().read())
   journal.record(news)
   file().sync(edit journal)
-  expect journal.is_saved
+  expect journal.is_saved()
   journal.book.entry(news.sitting) else panic("it was just recorded")
 }
 

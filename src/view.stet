@@ -69,7 +69,7 @@ fn draw(edit frame: Frame, game: Game) {
 
 fn draw_evening(edit frame: Frame, game: Game) {
   match game.app.page {
-    :title => pages.draw_title(edit frame, game.journal.has_been_read)
+    :title => pages.draw_title(edit frame, game.journal.has_been_read())
     :table => table_page.draw(edit frame, game.app)
     :paused => pages.draw_rules(edit frame, "The cookie will wait", "Enter resume   Q quit")
     :bill => pages.draw_bill(edit frame, game)

@@ -21,7 +21,7 @@ fn write_book() {
   }
 
   BookFile { path: "book" }.sync(edit journal)
-  if not journal.is_saved { panic("the book wasn't written") }
+  if not journal.is_saved() { panic("the book wasn't written") }
 }
 
 fn main() {
