@@ -71,27 +71,34 @@ pub fn BookFile.sync(self, edit journal: Journal) {
   if not journal.is_due() { return }
 
   // Reading takes no turn, so other games' evenings are seen even if nothing can be written.
-  found = @read() else return journal.file_was_unreadable()
-  unsynced = journal
-  journal.file_was_read(found)
-  if journal.is_saved() { return }
-
-  if found.entries.is_empty() and @folder is some(folder) {
-    io.make_folders(folder) catch _ { return }
+  found = @read()
+  var outcome = journal.settled(found)
+  if found is some(book) and not outcome.is_saved() {
+    outcome = @write(journal, is_new: book.entries.is_empty()) else outcome
   }
 
-  // Another game may save before this one has its turn. So it starts over from what's there then,
-  // and decides afresh whether to strike.
+  journal = outcome
+}
+
+// Another game may save before this one has its turn, so the journal is settled afresh against
+// what's there then. Returns that journal, which is still unsaved if the write failed, or none if
+// there was no turn with a book to read.
+fn BookFile.write(self, journal: Journal, is_new: Bool) -> Journal? {
+  if is_new and @folder is some(folder) {
+    io.make_folders(folder) catch _ { return none }
+  }
+
+  var outcome: Journal? = none
   io.update(@path, wait: longest_wait, contents => {
-    latest = book_in(contents)
-    journal = unsynced
-    journal.file_was_read(latest)
-    encode(journal.book.value)
+    settled = journal.settled(book_in(contents))
+    outcome = settled
+    encode(settled.book.value)
   }) catch _ {
-    return
+    return outcome
   }
 
-  journal.file_was_written()
+  if edit outcome is some(written) { written.mark_saved() }
+  outcome
 }
 
 // Syncs for the last time. It looks even if nothing is waiting, since the book may have been

@@ -118,7 +118,7 @@ fn Player.seeds(edit self) -> Text {
 fn Player.hears_of(edit self, news: Entry) {
   var found = copy @game.journal.book.value
   found.put(news)
-  @game.journal.file_was_read(found)
+  @game.journal = @game.journal.settled(found)
 }
 
 test "struck evenings aren't listed, and Up, Down and Enter pass over them" {

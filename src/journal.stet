@@ -94,12 +94,11 @@ spec fn obeys(book: Book, agreed: Strike?, known: Book) -> Bool {
   }
 }
 
-fn Journal.settle_strike(edit self) {
-  claim obeys(@book.value, (old self).agreed_strike(), old @book.value)
+fn Journal.strike_if_unchanged(edit self, agreed: Strike) {
+  claim obeys(@book.value, agreed, old @book.value)
 
-  strike = @agreed_strike() else return
-  var entry = @book.listed(strike.sitting) else return
-  if entry.score() != strike.score { return }
+  var entry = @book.listed(agreed.sitting) else return
+  if entry.score() != agreed.score { return }
   entry.is_struck = true
   @record(entry)
   @unsaved = :strike
@@ -137,9 +136,8 @@ pub fn Journal.merged_into(self, take found: Book) -> Book {
   found
 }
 
-pub fn Journal.file_was_read(edit self, found: Book) {
-  claim obeys(@book.value, (old self).agreed_strike(), (old self).merged_into(found))
-  claim @request is none
+fn Journal.take_in(edit self, found: Book) {
+  claim @book.value == (old self).merged_into(found)
 
   merged = @merged_into(found)
   if merged != found {
@@ -148,18 +146,30 @@ pub fn Journal.file_was_read(edit self, found: Book) {
   }
 
   @book = Frozen.of(merged)
-  @settle_strike()
-  (@access, @request) = (:readable, none)
+  @access = :readable
 }
 
-pub fn Journal.file_was_unreadable(edit self) {
-  claim obeys(@book.value, (old self).agreed_strike(), old @book.value) and @request is none
-
-  @settle_strike()
+fn Journal.mark_unreadable(edit self) {
   if @has_news() { @mark_unsaved() }
   if @access is :readable { @access = :unreadable }
+}
+
+// The journal once its request has been met by a look at the file. `found` is none if the file
+// couldn't be read, and then an agreed strike goes by the book in memory.
+pub fn Journal.settled(take self, found: Book?) -> Journal {
+  claim if found is some(book) {
+    obeys(result.book.value, (old self).agreed_strike(), (old self).merged_into(book))
+  } else {
+    obeys(result.book.value, (old self).agreed_strike(), old @book.value)
+  }
+
+  claim result.request is none
+
+  if found is some(book) { @take_in(book) } else { @mark_unreadable() }
+  if @agreed_strike() is some(agreed) { @strike_if_unchanged(agreed) }
   @request = none
+  self
 }
 
 // The file now holds this journal's book.
-pub fn Journal.file_was_written(edit self) { @unsaved = :nothing }
+pub fn Journal.mark_saved(edit self) { @unsaved = :nothing }

@@ -54,7 +54,11 @@ fn run_on_screen(edit game: Game, file: BookFile?) -> ui.Ending {
   (ending, received) = terminal.full_screen(time_to_stop, screen => with ScreenIo = screen.io() {
     how = ui.run(edit game, options, (edit draft, edit provider) => with ui.View = edit provider {
       view.show(edit draft, here.to_local(Clock.now()).date, (edit journal) => {
-        if file is some(kept) { kept.sync(edit journal) } else { journal.file_was_unreadable() }
+        if file is some(kept) {
+          kept.sync(edit journal)
+        } else if journal.is_due() {
+          journal = journal.settled(none)
+        }
       })
     })
 

@@ -30,9 +30,8 @@ pub fn Player.new(seed: Int = 1) -> Player {
 // The book stays in memory, and every save succeeds unless the journal began without a file.
 fn pretend_to_save(edit journal: Journal) {
   if not journal.is_due() { return }
-  if not journal.is_readable() { return journal.file_was_unreadable() }
-  journal.file_was_read(journal.book.value)
-  journal.file_was_written()
+  journal = journal.settled(if journal.is_readable() { journal.book.value } else { none })
+  if journal.is_readable() { journal.mark_saved() }
 }
 
 pub fn Player.frame(edit self) -> Frame {
