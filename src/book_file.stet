@@ -17,8 +17,18 @@ const longest_wait = 3s
 
 data NotABook {}
 
-// `folder` is made when the file is first saved. Without it, the file's folder has to be there.
-pub data BookFile { path: Path, folder: Path? = none }
+pub type BookFile =
+  | named(Path)          // The player chose the file, and its folder has to be there.
+  | usual(folder: Path)  // The game makes this folder when it first saves.
+  | nowhere              // The user has no place for data, so the book can never be opened.
+
+fn BookFile.path(self) -> Path {
+  match self {
+    :named(path) => path
+    :usual(folder) => "{folder}/book"
+    :nowhere => fail NotABook {}
+  }
+}
 
 fn encode(book: Book) -> List<u8> {
   body = bytes.encode(book)
@@ -39,13 +49,13 @@ fn book_in(contents: [u8]?) -> Book {
 
 // Fails if the file's folder is missing too, and isn't one that the game makes.
 fn BookFile.is_missing(self) -> Bool {
-  if io.stat(@path) is not none { return false }
-  if @folder is not none { return true }
+  if io.stat(@path()) is not none { return false }
+  if self is :usual(_) { return true }
 
   // The player named this path in full, and a save follows the same link. The limits cover just
   // the file, so its folder is opened for that one name.
   file_details.with_parent(
-    file_details.resolve_link(@path),
+    file_details.resolve_link(@path()),
     (folder, name) => not folder.exists(name),
   )
 }
@@ -53,9 +63,9 @@ fn BookFile.is_missing(self) -> Bool {
 // Any file may have been named, so this doesn't wait on a pipe, or read all of a film.
 fn BookFile.contents(self) -> List<u8>? {
   if @is_missing() { return none }
-  stat = io.stat(@path) else fail io.error(@path, :missing)
+  stat = io.stat(@path()) else fail io.error(@path(), :missing)
   if stat.kind is not :file { fail NotABook {} }
-  file = io.open(@path)
+  file = io.open(@path())
   if file.read_exact(0, heading.size) != heading.bytes { fail NotABook {} }
   file.read_all()
 }
@@ -84,12 +94,12 @@ pub fn BookFile.sync(self, edit journal: Journal) {
 // what's there then. Returns that journal, which is still unsaved if the write failed, or none if
 // there was no turn with a book to read.
 fn BookFile.write(self, journal: Journal, is_new: Bool) -> Journal? {
-  if is_new and @folder is some(folder) {
+  if is_new and self is :usual(folder) {
     io.make_folders(folder) catch _ { return none }
   }
 
   var outcome: Journal? = none
-  io.update(@path, wait: longest_wait, contents => {
+  io.update(@path(), wait: longest_wait, contents => {
     settled = journal.settled(book_in(contents))
     outcome = settled
     encode(settled.book.value)

@@ -8,7 +8,7 @@ import ./samples { entry_of, finished, missing, old_book, struck, today }
 
 with Fs, Disk, FileInfo, FileControl = FakeDisk.new()
 
-fn shelf() -> BookFile { BookFile { path: "book" } }
+fn shelf() -> BookFile { BookFile.named("book") }
 
 fn opened() -> Journal { Journal.new(shelf().read()) }
 
@@ -42,7 +42,7 @@ test "a book that an earlier version saved opens with everything in it" {
 }
 
 test "a missing book is an empty one, and looking at it makes no file or folder" {
-  file = BookFile { path: "data/book", folder: "data" }
+  file = BookFile.usual("data")
   var journal = Journal.new(file.read())
   journal.request_sync()
   file.sync(edit journal)
@@ -82,8 +82,7 @@ test "a folder, a device or a file that can't be read isn't a book" {
   Fs.denied = ["book"]
   io.make_folders("folder")
   expect shelf().read() is none
-  expect BookFile { path: "folder" }.read() is none
-    and BookFile { path: "/dev/null" }.read() is none
+  expect BookFile.named("folder").read() is none and BookFile.named("/dev/null").read() is none
 }
 
 test "what a full disk refused goes in with the next save" {
@@ -253,5 +252,5 @@ test "a book that --book names is missing only from a folder that's there, even 
     ("plain/book", none),
   )
   file_details.make_symlink(path, "link")
-  expect BookFile { path }.read() == expected and BookFile { path: "link" }.read() == expected
+  expect BookFile.named(path).read() == expected and BookFile.named("link").read() == expected
 }

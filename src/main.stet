@@ -27,11 +27,10 @@ Options is cli.Cli { seed as "--seed N", book as "--book FILE" }
 // How long the program has to finish after a signal such as SIGTERM.
 const time_to_stop = 5s
 
-// Returns none if the user has no place for data.
-fn find_book(named: cli.File?) -> BookFile? {
-  if named is some(file) { return BookFile { path: file.path() } }
-  folder = try (usual_folder() catch _ { none })
-  BookFile { path: "{folder}/book", folder }
+fn find_book(named: cli.File?) -> BookFile {
+  if named is some(file) { return :named(file.path()) }
+  folder = (usual_folder() catch _ { none }) else return :nowhere
+  :usual(folder)
 }
 
 fn usual_folder() -> Path? {
@@ -46,24 +45,19 @@ fn random_seed(played: Book) -> Int {
 }
 
 // Takes over the terminal, runs the view until it ends, and then puts the terminal back.
-fn run_on_screen(edit game: Game, file: BookFile?) -> ui.Ending {
+fn run_on_screen(edit game: Game, file: BookFile) -> ui.Ending {
   here = zone.local(system.time_zone()) catch _ { Zone.new_utc() }
 
   // The player types fast, so Esc and a letter are two keys.
   options = ui.Options { uses_mouse: false, uses_alt: false }
   (ending, received) = terminal.full_screen(time_to_stop, screen => with ScreenIo = screen.io() {
     how = ui.run(edit game, options, (edit draft, edit provider) => with ui.View = edit provider {
-      view.show(edit draft, here.to_local(Clock.now()).date, (edit journal) => {
-        if file is some(kept) {
-          kept.sync(edit journal)
-        } else if journal.is_due() {
-          journal = journal.settled(none)
-        }
-      })
+      today = here.to_local(Clock.now()).date
+      view.show(edit draft, today, (edit journal) => file.sync(edit journal))
     })
 
     // This comes before the terminal is put back, so that a second Ctrl-C can't cut it short.
-    if file is some(kept) { as_cleanup(() => kept.sync_at_exit(edit game.journal)) }
+    as_cleanup(() => file.sync_at_exit(edit game.journal))
     how
   })
 
@@ -79,7 +73,7 @@ fn run_on_screen(edit game: Game, file: BookFile?) -> ui.Ending {
 pub fn main() -> u8 {
   options = cli.read<Options>("fortunes") catch e { return cli.report(e) }
   file = find_book(options.book)
-  journal = Journal.new(file?.read())
+  journal = Journal.new(file.read())
   seed = options.seed else random_seed(journal.book.value)
   var game = Game.new(uuid.v4(Random.bytes(16)).text(), seed, journal)
   ending = run_on_screen(edit game, file) catch e {

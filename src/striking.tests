@@ -14,7 +14,7 @@ import ./view
 
 with Fs, Disk, FileInfo, FileControl = FakeDisk.new()
 
-fn file() -> BookFile { BookFile { path: "book" } }
+fn file() -> BookFile { BookFile.named("book") }
 
 fn saved_entries() -> List<Entry> { (file().read() else panic("it isn't a book")).entries }
 

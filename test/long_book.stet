@@ -20,7 +20,7 @@ fn write_book() {
     journal.record(Entry { sitting: Sitting { run: "earlier", seed }, date, cookies: copy cookies })
   }
 
-  BookFile { path: "book" }.sync(edit journal)
+  BookFile.named("book").sync(edit journal)
   if not journal.is_saved() { panic("the book wasn't written") }
 }
 
