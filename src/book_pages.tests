@@ -1,4 +1,3 @@
-import ./journal { Journal }
 import ./player { Player, backspace, ctrl_u, down, escape, up }
 import ./samples { book_of, entry_of, finished, missing, struck }
 
@@ -118,7 +117,7 @@ fn Player.seeds(edit self) -> Text {
 fn Player.hears_of(edit self, news: Entry) {
   var found = copy @game.journal.book.value
   found.put(news)
-  @game.journal = @game.journal.settled(found)
+  @game.sync((edit journal) => { journal = journal.settled(found) })
 }
 
 test "struck evenings aren't listed, and Up, Down and Enter pass over them" {
@@ -283,8 +282,7 @@ test "the bill of a struck evening is as it was, but says so" {
 }
 
 test "without a file, the list warns once there's a strike, and so does the struck bill" {
-  var player = Player.at_title(7)
-  player.game.journal = Journal.new(none)
+  var player = Player.at_title(7, book: none)
   player.types("\r")
   player.plays_out([])
   player.types("\r")

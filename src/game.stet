@@ -7,11 +7,17 @@ import ./journal { Journal, Strike }
 import ./practice { Practice }
 import ./reader { Reader }
 
+// A key, as the game sees it.
+pub type Input =
+  | key(Key)  // It was pressed by itself.
+  | clear_slip
+  | other  // It means nothing to the game, but can still close the rules or the question.
+
 pub type Game {
   // This is different each time that the program starts.
   run: Text,
   pub readonly app: App,
-  pub journal: Journal,
+  pub readonly journal: Journal,
   // The book opens over the title page or the bill.
   pub readonly reader: Reader? = none,
   // A practice table is laid over the book.
@@ -20,6 +26,11 @@ pub type Game {
   // The book is never open, and no table is practiced, while an evening is under way.
   claim if @reader is not none { @app.page is :title | :bill }
   claim if @practice is not none { @reader is some(reader) and not reader.is_asking() }
+
+  // The question never outlasts its evening.
+  claim if @reader is some(reader) and reader.is_asking() {
+    reader.question(@journal.book.value) is not none
+  }
 
 // Whether no score or star differs, on the bill or in the book.
 spec fn Game.scores_as(self, other: Game) -> Bool {
@@ -97,14 +108,24 @@ pub fn Game.tick(edit self) {
   if @app.evening.cookies.size > served { @record_cookies() }
 }
 
-pub fn Game.press(edit self, key: Key, today: Date) {
+// Lets `sync_journal` bring the journal and the file up to date with each other. That may take an
+// evening off the list, whichever game struck it.
+pub fn Game.sync(edit self, sync_journal: fn(edit Journal)) {
+  sync_journal(edit @journal)
+  if edit @reader is some(reader) { reader.close_if_unlisted(@journal.book.value) }
+}
+
+// Returns false if the key is left to do what it usually does, as Ctrl-Z suspends the program.
+pub fn Game.press(edit self, input: Input, today: Date) -> Bool {
   // The book takes no key from a table or a pause.
-  claim if old @app.page is :table | :paused { identical(@app, pressed(old @app, key)) }
+  claim if old @app.page is :table | :paused and input is :key(key) {
+    identical(@app, pressed(old @app, key))
+  }
 
   // Y agrees to strike the evening and the score that the question named, and no other key agrees
   // to anything. It's the journal that strikes, once it has looked at the file.
   claim @journal.agreed_strike()
-    == if (old self).question() is some(named) and key is :char('y' | 'Y') {
+    == if (old self).question() is some(named) and input is :key(:char('y' | 'Y')) {
       Strike { sitting: named.sitting, score: named.score() }
     } else {
       (old @journal).agreed_strike()
@@ -112,17 +133,43 @@ pub fn Game.press(edit self, key: Key, today: Date) {
 
   claim @journal.book.value.strikes_as(old @journal.book.value)
 
-  // Nothing that's done in the book or in practice changes a score or a star.
-  claim if old @reader is not none { @scores_as(old self) }
+  // Nothing that's done in the book or in practice changes a score or a star, and nor does a key
+  // that means nothing.
+  claim if old @reader is not none or input is :other { @scores_as(old self) }
 
   // Any key but Y ends the question, and none quits or changes the bill.
   claim if (old self).question() is not none {
-    (@question() is none or key is :char('y' | 'Y'))
+    (@question() is none or input is :key(:char('y' | 'Y')))
       and @reader is not none
       and @practice is none
       and identical(@app, old @app)
   }
 
+  if @question() is some(named) {
+    @answer(named, input)
+    return true
+  }
+
+  match input {
+    :key(key) => @press_key(key, today)
+    :clear_slip => @clear_slip()
+    :other => if edit @practice is some(practice) { practice.hide_rules() }
+  }
+
+  input is not :other
+}
+
+// Every key is an answer to the question, and does nothing else.
+fn Game.answer(edit self, named: Entry, input: Input) {
+  if input is :key(:char('y' | 'Y')) {
+    // The question stays open, so that it's asked again if the evening isn't struck.
+    @journal.agree_to_strike(named)
+  } else if edit @reader is some(reader) {
+    reader.close_question()
+  }
+}
+
+fn Game.press_key(edit self, key: Key, today: Date) {
   if @practice is not none {
     @press_in_practice(key)
   } else if @reader is not none {
@@ -139,12 +186,6 @@ fn Game.press_in_book(edit self, key: Key) {
   require @practice is none
 
   edit reader = @reader else return
-  if reader.question(@journal.book.value) is some(named) {
-    // Y leaves the question open, so that it's asked again if the evening isn't struck.
-    if key is :char('y' | 'Y') { @journal.agree_to_strike(named) } else { reader.close_question() }
-    return
-  }
-
   match key {
     :char('q' | 'Q') => @app.press(key)
     :escape if reader.evening(@journal.book.value) is none => @reader = none
@@ -155,7 +196,9 @@ fn Game.press_in_book(edit self, key: Key) {
     }
     else => {
       reader.press(key, @journal.book.value)
-      if reader.question(@journal.book.value) is not none { @journal.request_sync() }
+
+      // The question has to name the score that's in the file.
+      if reader.is_asking() { @journal.request_sync() }
     }
   }
 }
@@ -194,18 +237,6 @@ fn Game.record_cookies(edit self) {
   @journal.record(Entry { ..entry, cookies: @app.evening.cookies })
 }
 
-pub fn Game.clear_slip(edit self) {
-  claim if old @reader is not none { @scores_as(old self) }
-  claim @strikes_as(old self)
-
+fn Game.clear_slip(edit self) {
   if edit @practice is some(practice) { practice.clear_slip() } else { @app.clear_slip() }
-  if edit @reader is some(reader) { reader.close_question() }
-}
-
-// A key that means nothing to the game still closes the rules or the question.
-pub fn Game.press_other_key(edit self) {
-  claim @scores_as(old self) and @strikes_as(old self)
-
-  if edit @practice is some(practice) { practice.hide_rules() }
-  if edit @reader is some(reader) { reader.close_question() }
 }

@@ -57,7 +57,7 @@ fn run_on_screen(edit game: Game, file: BookFile) -> ui.Ending {
     })
 
     // This comes before the terminal is put back, so that a second Ctrl-C can't cut it short.
-    as_cleanup(() => file.sync_at_exit(edit game.journal))
+    as_cleanup(() => game.sync((edit journal) => file.sync_at_exit(edit journal)))
     how
   })
 

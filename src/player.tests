@@ -15,7 +15,8 @@ pub const down = "\x1b[B"
 
 pub data Player { game: Game, session: ui.Session }
 
-pub fn Player.at_title(seed: Int, book: Book = Book.new()) -> Player {
+// `book` is none if there's no file to keep it in.
+pub fn Player.at_title(seed: Int, book: Book? = Book.new()) -> Player {
   Player { game: Game.new("now", seed, Journal.new(book)), session: ui.Session.new((80, 24)) }
 }
 
@@ -56,12 +57,12 @@ pub fn Player.waits(edit self, time: Duration) {
 
 // These two are quicker than `types` and `waits`, since they draw nothing.
 pub fn Player.jots(edit self, letters: Str) {
-  for letter in letters.chars { @game.press(:char(letter), today) }
+  for letter in letters.chars { _ = @game.press(:key(:char(letter)), today) }
 }
 
 pub fn Player.skips(edit self, time: Duration) {
   for _ in 0..time.ms() / 100 { @game.tick() }
-  pretend_to_save(edit @game.journal)
+  @game.sync(pretend_to_save)
 }
 
 // Serves each of these, and then false fortunes until the bill comes.

@@ -57,16 +57,20 @@ pub fn Reader.evening(self, book: Book) -> Entry? {
   if @page is :cookies { book.listed(try @chosen) } else { none }
 }
 
-// The evening that the player is being asked whether to strike. The question goes once the evening
-// has left the list, whichever game struck it.
+// The evening that the player is being asked whether to strike.
 pub fn Reader.question(self, book: Book) -> Entry? {
   if @page is :question { book.listed(try @chosen) } else { none }
 }
 
-pub spec fn Reader.is_asking(self) -> Bool { @page is :question }
+pub fn Reader.is_asking(self) -> Bool { @page is :question }
 
 pub fn Reader.close_question(edit self) {
   if @page is :question { @page = :list }
+}
+
+// Goes back to the list from the question or the cookies, if their evening has left it.
+pub fn Reader.close_if_unlisted(edit self, book: Book) {
+  if @question(book) is none and @evening(book) is none { @page = :list }
 }
 
 pub fn Reader.press(edit self, key: Key, book: Book) {
@@ -82,6 +86,7 @@ pub fn Reader.press(edit self, key: Key, book: Book) {
 
   place = listing.places.get(row) else return
   self = Reader { page, chosen: book.entries[place].sitting, top: listing.top }
+  @close_if_unlisted(book)
 }
 
 fn Reader.press_at_cookies(edit self, key: Key, entry: Entry) {

@@ -116,8 +116,8 @@ test "if Y races another game's cookie, the strike comes first or else is asked 
     tasks.map_index(2, at => {
       if at == 1 { return rival_saves(scored).is_struck }
       var game = copy striker.game
-      game.press(:char('y'), today)
-      file().sync(edit game.journal)
+      _ = game.press(:key(:char('y')), today)
+      game.sync((edit journal) => file().sync(edit journal))
       game.question() is not none
     })
   }) else panic("there are two games")

@@ -4,7 +4,7 @@ import extra/term_ui as ui
 import extra/tui { Event, Frame }
 import ./book_pages
 import ./evening { ticks_per_second }
-import ./game { Game }
+import ./game { Game, Input }
 import ./journal { Journal }
 import ./pages
 import ./table_page
@@ -30,13 +30,13 @@ pub fn show(edit game: Game, today: Date, save: fn(edit Journal)) {
 fn play(edit game: Game, today: Date, save: fn(edit Journal)) {
   ui.intercept_keys(event => {
     is_taken = handle(edit game, event, today)
-    save(edit game.journal)
+    game.sync(save)
     is_taken
   })
 
   if ui.every("clock", 1s / ticks_per_second) {
     game.tick()
-    save(edit game.journal)
+    game.sync(save)
   }
 
   if game.app.has_quit { ui.quit() }
@@ -76,21 +76,18 @@ fn draw_evening(edit frame: Frame, game: Game) {
   }
 }
 
-// Returns false for the keys that the library looks after, such as Ctrl-C.
+// Returns false for the keys that the library looks after.
 fn handle(edit game: Game, event: Event, today: Date) -> Bool {
-  match event {
-    :key(key, :plain) => game.press(key, today)
+  input: Input = match event {
+    :key(key, :plain) => :key(key)
     // Some terminals send this for Backspace.
-    :key(:char('h'), :ctrl) => game.press(:backspace, today)
-    :key(:char('u'), :ctrl) => game.clear_slip()
-    :key(_, _) => {
-      // A key that answers the question does nothing else, unless it quits.
-      is_answer = game.question() is not none and event is not :key(:char('c'), :ctrl)
-      game.press_other_key()
-      return is_answer
-    }
+    :key(:char('h'), :ctrl) => :key(:backspace)
+    :key(:char('u'), :ctrl) => :clear_slip
+    // This quits from any page.
+    :key(:char('c'), :ctrl) => return false
+    :key(_, _) => :other
     else => return false
   }
 
-  true
+  game.press(input, today)
 }

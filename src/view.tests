@@ -355,9 +355,9 @@ test "the largest table shows everyone's whole week" (seed: Int) {
   var player = Player.new(seed)
   for _ in 0..7 {
     player.jots(player.house_fortune())
-    player.game.press(:enter, today)
+    _ = player.game.press(:key(:enter), today)
     player.skips(3s)
-    player.game.press(:enter, today)
+    _ = player.game.press(:key(:enter), today)
   }
 
   expect player.sees("Table 8 of 8")
