@@ -10,25 +10,20 @@ import ./table_page { stars }
 
 const list_top = 4
 
-pub fn draw(edit frame: Frame, reader: Reader, journal: Journal) {
-  book = journal.book.value
+fn draw_header(edit frame: Frame, book: Book) {
   frame.put(1, 0, "Your book of evenings", palette.gold)
   if book.best() is some(best) {
     frame.put(61, 0, "Best score {"{best}".pad_start(5)}", palette.strong)
   }
-
-  if reader.evening(book) is some(entry) {
-    draw_cookies(edit frame, entry, reader.course)
-  } else {
-    draw_evenings(edit frame, reader, book, journal.is_readable())
-  }
 }
 
-fn draw_evenings(edit frame: Frame, reader: Reader, book: Book, is_readable: Bool) {
+pub fn draw_evenings(edit frame: Frame, reader: Reader, journal: Journal) {
+  book = journal.book.value
+  draw_header(edit frame, book)
   listing = reader.listing(book)
   count = listing.places.size
   if count == 0 {
-    if is_readable {
+    if journal.is_readable() {
       frame.put(3, list_top, "The book has no evenings yet.", palette.plain)
     } else {
       frame.put(3, list_top, "Your book can't be opened.", palette.bad)
@@ -87,7 +82,8 @@ table remarks(is_finished: Bool, is_replay: Bool) -> Str {
   false | true  => "unfinished replay"
 }
 
-fn draw_cookies(edit frame: Frame, entry: Entry, chosen: Int) {
+pub fn draw_cookies(edit frame: Frame, book: Book, entry: Entry, chosen: Int) {
+  draw_header(edit frame, book)
   draw_columns(edit frame, list_top - 1)
   draw_evening(edit frame, list_top, entry, palette.plain)
 

@@ -70,31 +70,67 @@ pub fn Game.previous_best(self) -> Int? { @journal.book.best(leaving_out: @sitti
 // The evening that the player is being asked whether to strike.
 pub fn Game.question(self) -> Entry? { (try @reader).question(@journal.book.value) }
 
+// The page that's showing.
+pub type Screen =
+  | title
+  | table
+  | verdict
+  | pause
+  | bill
+  | evenings(read Reader)  // The book's list, which is also where the question is asked.
+  | cookies(read Reader, Entry)
+  | practice_table(read Practice)
+  | practice_verdict(read Practice)
+  | practice_rules
+
+pub fn Game.screen(self) -> Screen {
+  if @practice is some(practice) {
+    if practice.shows_rules { return :practice_rules }
+    return if practice.served is none {
+      :practice_table(practice)
+    } else {
+      :practice_verdict(practice)
+    }
+  }
+
+  if @reader is some(reader) {
+    entry = reader.evening(@journal.book.value) else return :evenings(reader)
+    return :cookies(reader, entry)
+  }
+
+  match @app.page {
+    :title => :title
+    :table => if @app.evening.served() is none { :table } else { :verdict }
+    :paused => :pause
+    :bill => :bill
+  }
+}
+
 pub table Warning | text: Str {
   not_saved       | "Not saved"
   struck          | "Struck"
 }
 
-// What the page has to say if the book won't keep what it shows.
+// What each page has to say if the book won't keep what it shows.
 pub fn Game.warnings(self) -> List<Warning> {
-  if @practice is some(practice) {
-    shows_verdict = practice.served is not none and not practice.shows_rules
-    return if shows_verdict and not @journal.is_saved() { [:not_saved] } else { [] }
+  match @screen() {
+    :title | :evenings(_) => not_saved_if(@journal.has_unsaved_strike())
+    :verdict if @is_tonight_struck() => [:struck]
+    :bill if @is_tonight_struck() => [Warning.struck] + not_saved_if(@journal.has_unsaved_strike())
+    :verdict | :bill => not_saved_if(not @is_tonight_saved())
+    :practice_verdict(_) => not_saved_if(not @journal.is_saved())
+    :table | :pause | :cookies(_, _) | :practice_table(_) | :practice_rules => []
   }
+}
 
-  of_strike: List<Warning> = if @journal.has_unsaved_strike() { [:not_saved] } else { [] }
-  if @reader is some(reader) {
-    return if reader.evening(@journal.book.value) is none { of_strike } else { [] }
-  }
+fn not_saved_if(is_unsaved: Bool) -> List<Warning> {
+  if is_unsaved { [:not_saved] } else { [] }
+}
 
-  if @app.page is :title { return of_strike }
-  if @app.page is :paused or @app.evening.served() is none { return [] }
-  entry = @tonight() else return [:not_saved]
-  if entry.is_struck {
-    return if @app.page is :bill { [Warning.struck] + of_strike } else { [:struck] }
-  }
+fn Game.is_tonight_struck(self) -> Bool { @tonight() is some(entry) and entry.is_struck }
 
-  if @journal.is_saved() and entry.cookies == @app.evening.cookies { [] } else { [:not_saved] }
+fn Game.is_tonight_saved(self) -> Bool {
+  @journal.is_saved() and @tonight() is some(entry) and entry.cookies == @app.evening.cookies
 }
 
 pub fn Game.tick(edit self) {

@@ -52,28 +52,21 @@ fn play(edit game: Game, today: Date, save: fn(edit Journal)) {
 }
 
 fn draw(edit frame: Frame, game: Game) {
-  if game.practice is some(practice) {
-    if practice.shows_rules {
-      pages.draw_rules(edit frame, "There's no clock in practice", "Any key back to the table")
-    } else {
+  match game.screen() {
+    :title => pages.draw_title(edit frame, game.journal.has_been_read())
+    :table | :verdict => table_page.draw(edit frame, game.app)
+    :pause => pages.draw_rules(edit frame, "The cookie will wait", "Enter resume   Q quit")
+    :bill => pages.draw_bill(edit frame, game)
+    :evenings(reader) => book_pages.draw_evenings(edit frame, reader, game.journal)
+    :cookies(reader, entry) =>
+      book_pages.draw_cookies(edit frame, game.journal.book.value, entry, reader.course)
+    :practice_table(practice) | :practice_verdict(practice) =>
       table_page.draw_practice(edit frame, practice)
-    }
-  } else if game.reader is some(reader) {
-    book_pages.draw(edit frame, reader, game.journal)
-  } else {
-    draw_evening(edit frame, game)
+    :practice_rules =>
+      pages.draw_rules(edit frame, "There's no clock in practice", "Any key back to the table")
   }
 
   pages.draw_warnings(edit frame, game.warnings())
-}
-
-fn draw_evening(edit frame: Frame, game: Game) {
-  match game.app.page {
-    :title => pages.draw_title(edit frame, game.journal.has_been_read())
-    :table => table_page.draw(edit frame, game.app)
-    :paused => pages.draw_rules(edit frame, "The cookie will wait", "Enter resume   Q quit")
-    :bill => pages.draw_bill(edit frame, game)
-  }
 }
 
 // Returns false for the keys that the library looks after.
