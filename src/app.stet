@@ -3,14 +3,8 @@ import extra/tui { Key }
 import ./cookie { boldness, fits_every_diner, points_due, stars_lost }
 import ./draft { Draft }
 import ./evening { Evening }
+import ./feedback { Feedback, ticks_to_reveal }
 import ./fortune { Fortune }
-import ./week { days_in_week }
-
-// Once a cookie is served, the week plays out at this pace.
-pub const ticks_per_day = 3
-pub const ticks_to_reveal = days_in_week * ticks_per_day
-
-pub type RevealTicks = Int where 0 <= it <= ticks_to_reveal
 
 pub type Page = title | table | paused | bill
 
@@ -18,16 +12,11 @@ pub type App {
   pub readonly page: Page = :title,
   pub readonly seed: Int,
   pub readonly evening: Evening,
-  // Enter was the last key, and the slip didn't hold a whole fortune.
-  pub readonly was_refused: Bool = false,
-  pub readonly reveal_ticks: RevealTicks = 0,
-  // After the reveal, the timelines can show the house's fortune in place of the player's.
-  pub readonly shows_house: Bool = false,
+  pub readonly feedback: Feedback = Feedback.new(),
   pub readonly has_quit: Bool = false,
 }
-  claim if @reveal_ticks > 0 { @evening.served() is not none }
+  claim if @feedback.reveal_ticks > 0 { @evening.served() is not none }
   claim if @page is :bill { @evening.is_over() }
-  claim if @shows_house { @reveal_ticks == ticks_to_reveal }
 
   // Until the bill, nothing that the player does can undo a cookie, change who's at a table or win
   // back time.
@@ -56,7 +45,8 @@ pub type App {
   claim every pub method except [tick, press] {
     @evening.cookies == old @evening.cookies
       and @evening.course == old @evening.course
-      and identical(self, App { ..old self, evening: @evening, was_refused: @was_refused })
+      and @feedback.reveals_as(old @feedback)
+      and identical(self, App { ..old self, evening: @evening, feedback: @feedback })
   }
 
 pub fn App.new(seed: Int) -> App {
@@ -67,15 +57,11 @@ pub fn App.new(seed: Int) -> App {
 
 spec fn App.is_writing(self) -> Bool { @page is :table and @evening.served() is none }
 
-pub fn App.days_revealed(self) -> Int { @reveal_ticks / ticks_per_day }
-
-pub fn App.is_revealed(self) -> Bool { @reveal_ticks == ticks_to_reveal }
-
 pub data Standing { score: Int, stars: Int }
 
 // What the header shows. It mustn't give away a verdict that's still being revealed.
 pub fn App.standing(self) -> Standing {
-  claim if @is_revealed() and @evening.served() is some(cookie) {
+  claim if @feedback.is_revealed() and @evening.served() is some(cookie) {
     result.score
         == @evening.earlier_score()
           + points_due(cookie.fortune(), @evening.party, @evening.seconds_left())
@@ -85,7 +71,7 @@ pub fn App.standing(self) -> Standing {
   }
 
   var score = @evening.score(), stars = @evening.stars()
-  if @evening.served() is some(cookie) and not @is_revealed() {
+  if @evening.served() is some(cookie) and not @feedback.is_revealed() {
     score -= cookie.points()
     if cookie.costs_a_star() { stars += 1 }
   }
@@ -104,12 +90,14 @@ pub fn App.tick(edit self) {
       and identical(@evening.draft, old @evening.draft)
       and identical(self, App { ..old self, evening: @evening })
   } else if old @page is :table {
-    @reveal_ticks == min(old @reveal_ticks + 1, ticks_to_reveal)
-      and identical(self, App { ..old self, reveal_ticks: @reveal_ticks })
+    @feedback.reveal_ticks == min(old @feedback.reveal_ticks + 1, ticks_to_reveal)
+      and @feedback.was_refused == old @feedback.was_refused
+      and @feedback.shows_house == old @feedback.shows_house
+      and identical(self, App { ..old self, feedback: @feedback })
   }
 
   if @page is not :table { return }
-  if @evening.served() is none { @evening.tick() } else if not @is_revealed() { @reveal_ticks += 1 }
+  if @evening.served() is none { @evening.tick() } else { @feedback.tick() }
 }
 
 pub fn App.press(edit self, key: Key) {
@@ -120,11 +108,11 @@ pub fn App.press(edit self, key: Key) {
   }
 
   // A pause or a refusal leaves the slip as it was.
-  claim if key is :escape or @was_refused { identical(@evening, old @evening) }
+  claim if key is :escape or @feedback.was_refused { identical(@evening, old @evening) }
 
   // Only Enter leaves a table, and only once its verdict has been shown.
   claim if old @page is :table {
-    if key is :enter and (old self).is_revealed() {
+    if key is :enter and (old @feedback).is_revealed() {
       if (old @evening).is_over() {
         @page is :bill and identical(@evening, old @evening)
       } else {
@@ -135,7 +123,7 @@ pub fn App.press(edit self, key: Key) {
     } else {
       @page == (if key is :escape { Page.paused } else { Page.table })
         and @evening.course == old @evening.course
-        and @reveal_ticks == old @reveal_ticks
+        and @feedback.reveal_ticks == old @feedback.reveal_ticks
     }
   }
 
@@ -143,8 +131,7 @@ pub fn App.press(edit self, key: Key) {
   claim if old @page is :title | :paused {
     (@page is :table) == (key is :enter or key is :escape and old @page is :paused)
       and (@page is :table or @page == old @page)
-      and @reveal_ticks == old @reveal_ticks
-      and @shows_house == old @shows_house
+      and @feedback.reveals_as(old @feedback)
   }
 
   // Another evening starts afresh, on the next seed.
@@ -162,7 +149,7 @@ pub fn App.press(edit self, key: Key) {
   // Typing can't end the game by accident.
   claim @has_quit == (old @has_quit or old @page is not :table and key is :char('q' | 'Q'))
 
-  @was_refused = false
+  @feedback.was_refused = false
   match (@page, key) {
     (:table, :escape) => @page = :paused
     (:table, _) => @press_at_table(key)
@@ -177,38 +164,28 @@ fn App.start_again(edit self) {
   self = App { ..App.new(@seed +% 1), page: :table, has_quit: @has_quit }
 }
 
-// Keys do nothing during the reveal, so that a player who's still typing when time runs out
-// doesn't skip the verdict.
 fn App.press_at_table(edit self, key: Key) {
-  if @evening.served() is none {
-    @write(key)
-  } else if @is_revealed() {
-    if key is :tab { @shows_house = not @shows_house }
-    if key is :enter { @leave_table() }
-  }
-}
-
-fn App.leave_table(edit self) {
+  if @evening.served() is none { return @write(key) }
+  is_dismissed = @feedback.press(key)
+  if not is_dismissed { return }
   if @evening.is_over() { @page = :bill } else { @evening.next_table() }
-  @reveal_ticks = 0
-  @shows_house = false
 }
 
 fn App.write(edit self, key: Key) {
   if key is not :enter { return @evening.draft.press(key) }
   @evening.serve()
-  @was_refused = @evening.served() is none
+  @feedback.was_refused = @evening.served() is none
 }
 
 pub fn App.clear_slip(edit self) {
   claim if (old self).is_writing() { @evening.draft.is_blank() }
 
-  @was_refused = false
+  @feedback.was_refused = false
   if @page is :table and @evening.served() is none { @evening.draft = Draft.new() }
 }
 
 spec fn App.has_judged(self, fortune: Fortune) -> Bool {
-  @is_revealed() and @evening.served() is some(cookie) and cookie.fortune() == fortune
+  @feedback.is_revealed() and @evening.served() is some(cookie) and cookie.fortune() == fortune
 }
 
 pub proof fn only_a_false_fortune_is_punished(app: App, fortune: Fortune) {

@@ -1,9 +1,9 @@
 // A table from the book, laid again with no clock, stars or score.
 import extra/tui { Key }
-import ./app { RevealTicks, ticks_per_day, ticks_to_reveal }
 import ./book { Sitting }
 import ./cookie { Cookie, bake, boldness, fits_every_diner }
 import ./draft { Draft }
+import ./feedback { Feedback }
 import ./party { Party, deal_again }
 
 pub type Practice {
@@ -11,12 +11,9 @@ pub type Practice {
   pub readonly course: Size,
   pub readonly party: Party,
   pub readonly draft: Draft = Draft.new(),
-  // Enter was the last key, and the slip didn't hold a whole fortune.
-  pub readonly was_refused: Bool = false,
   // The latest try, until the player takes it back to edit.
   pub readonly served: Cookie? = none,
-  reveal_ticks: RevealTicks = 0,
-  pub readonly shows_house: Bool = false,
+  pub readonly feedback: Feedback = Feedback.new(),
   pub readonly shows_rules: Bool = false,
 }
   // A try is the fortune on the slip, judged as in an evening.
@@ -24,7 +21,7 @@ pub type Practice {
     @draft.fortune() is some(fortune) and cookie == bake(fortune, @party, 0)
   }
 
-  claim if @shows_house { @served is not none }
+  claim if @feedback.reveal_ticks > 0 { @served is not none }
 
   // The table stays as it was laid.
   claim every pub method {
@@ -40,8 +37,6 @@ pub fn Practice.new(sitting: Sitting, course: Size) -> Practice {
   Practice { sitting, course, party: deal_again(sitting.seed, course) }
 }
 
-pub fn Practice.days_revealed(self) -> Int { @reveal_ticks / ticks_per_day }
-
 pub fn Practice.is_solved(self) -> Bool {
   claim result
     == (@served is not none
@@ -55,8 +50,7 @@ pub fn Practice.is_solved(self) -> Bool {
 pub fn Practice.tick(edit self) {
   claim identical(@draft, old @draft)
 
-  if @served is none or @shows_rules { return }
-  if @reveal_ticks < ticks_to_reveal { @reveal_ticks += 1 }
+  if @served is not none and not @shows_rules { @feedback.tick() }
 }
 
 pub fn Practice.press(edit self, key: Key) {
@@ -69,25 +63,25 @@ pub fn Practice.press(edit self, key: Key) {
   claim if old @served is not none or @served is not none { identical(@draft, old @draft) }
 
   if @shows_rules { return @hide_rules() }
-  @was_refused = false
+  @feedback.was_refused = false
   if key is :char('?') {
     @shows_rules = true
   } else if @served is none {
     if key is :enter { @serve() } else { @draft.press(key) }
-  } else if @reveal_ticks == ticks_to_reveal {
-    if key is :tab { @shows_house = not @shows_house }
-    if key is :enter { (@served, @reveal_ticks, @shows_house) = (none, 0, false) }
+  } else {
+    is_dismissed = @feedback.press(key)
+    if is_dismissed { @served = none }
   }
 }
 
 fn Practice.serve(edit self) {
   if @draft.fortune() is some(fortune) { @served = bake(fortune, @party, 0) }
-  @was_refused = @served is none
+  @feedback.was_refused = @served is none
 }
 
 pub fn Practice.clear_slip(edit self) {
   if @shows_rules { return @hide_rules() }
-  @was_refused = false
+  @feedback.was_refused = false
   if @served is none { @draft = Draft.new() }
 }
 

@@ -4,13 +4,14 @@ import ./app { App }
 import ./cookie { Cookie, points_per_passerby }
 import ./draft { Draft, Slip, sentence }
 import ./evening { Evening, starting_stars, ticks_to_harden }
+import ./feedback { Feedback }
 import ./fortune { Fortune }
 import ./palette
 import ./party { Party, Person, menu }
 import ./practice { Practice }
 import ./slip
 import ./timeline { Reading }
-import ./week { Omen, days_in_week }
+import ./week { Omen }
 
 const weeks_top = 2
 const slip_top = 15
@@ -37,53 +38,41 @@ fn verdict_keys(mode: Mode, other_fortune: Str) -> Text {
   }
 }
 
-// All that's drawn below the clock.
-data Scene {
-  mode: Mode,
-  party: read Party,
-  draft: read Draft,
-  was_refused: Bool,
-  served: Cookie?,
-  days_revealed: Int,
-  shows_house: Bool,
-}
-
 pub fn draw(edit frame: Frame, app: App) {
   evening = app.evening
   draw_header(edit frame, app)
   draw_clock(edit frame, evening)
-  draw_scene(edit frame, Scene {
-    mode: :evening,
-    party: evening.party,
-    draft: evening.draft,
-    was_refused: app.was_refused,
-    served: evening.served(),
-    days_revealed: app.days_revealed(),
-    shows_house: app.shows_house,
-  })
+  draw_table(edit frame, :evening, evening.party, evening.draft, evening.served(), app.feedback)
 }
 
 pub fn draw_practice(edit frame: Frame, practice: Practice) {
   draw_title(edit frame, practice.course)
   frame.put(71, 0, "Practice", palette.strong)
-  draw_scene(edit frame, Scene {
-    mode: :practice,
-    party: practice.party,
-    draft: practice.draft,
-    was_refused: practice.was_refused,
-    served: practice.served,
-    days_revealed: practice.days_revealed(),
-    shows_house: practice.shows_house,
-  })
+  draw_table(
+    edit frame,
+    :practice,
+    practice.party,
+    practice.draft,
+    practice.served,
+    practice.feedback,
+  )
 }
 
-fn draw_scene(edit frame: Frame, scene: Scene) {
-  if scene.served is some(cookie) {
-    draw_served(edit frame, scene, cookie)
+// Draws all that's below the clock.
+fn draw_table(
+  edit frame: Frame,
+  mode: Mode,
+  party: Party,
+  draft: Draft,
+  served: Cookie?,
+  feedback: Feedback,
+) {
+  if served is some(cookie) {
+    draw_served(edit frame, mode, party, draft.slip(), cookie, feedback)
   } else {
-    draw_weeks(edit frame, scene.party, scene.draft.omens(), none)
-    draw_draft(edit frame, scene.draft, scene.was_refused)
-    frame.put(1, keys_row, writing_keys(scene.mode), palette.faint)
+    draw_weeks(edit frame, party, draft.omens(), none)
+    draw_draft(edit frame, draft, feedback.was_refused)
+    frame.put(1, keys_row, writing_keys(mode), palette.faint)
   }
 }
 
@@ -169,12 +158,21 @@ fn draw_draft(edit frame: Frame, draft: Draft, was_refused: Bool) {
   }
 }
 
-fn draw_served(edit frame: Frame, scene: Scene, cookie: Cookie) {
-  party = scene.party
-  as_left = scene.draft.slip()
-  shown = if scene.shows_house { party.house_fortune } else { cookie.fortune() }
+fn draw_served(
+  edit frame: Frame,
+  mode: Mode,
+  party: Party,
+  as_left: Slip,
+  cookie: Cookie,
+  feedback: Feedback,
+) {
+  shown = if feedback.shows_house { party.house_fortune } else { cookie.fortune() }
   if shown is some(fortune) {
-    draw_weeks(edit frame, party, fortune.omens(), Reading { fortune, days: scene.days_revealed })
+    draw_weeks(edit frame, party, fortune.omens(), Reading {
+      fortune,
+      days: feedback.days_revealed(),
+    })
+
     _ = slip.draw(
       edit frame,
       slip_top,
@@ -188,29 +186,29 @@ fn draw_served(edit frame: Frame, scene: Scene, cookie: Cookie) {
     _ = slip.draw(edit frame, slip_top, kept, palette.faint)
   }
 
-  if scene.days_revealed < days_in_week {
+  if not feedback.is_revealed() {
     news = if cookie is :empty {
       "Time's up!"
     } else {
-      "The week goes by… {timeline.day_names[scene.days_revealed]}"
+      "The week goes by… {timeline.day_names[feedback.days_revealed()]}"
     }
 
-    if scene.mode is :practice { frame.put(1, keys_row, practice_keys, palette.faint) }
+    if mode is :practice { frame.put(1, keys_row, practice_keys, palette.faint) }
     return frame.put(1, advice_row, news, palette.gold)
   }
 
-  if scene.shows_house {
+  if feedback.shows_house {
     frame.put(3, slip_top, " The house's fortune ", palette.gold)
     frame.put(1, advice_row, "This one fits every diner, and none of the passersby.", palette.gold)
-    frame.put(1, keys_row, verdict_keys(scene.mode, "your cookie"), palette.faint)
+    frame.put(1, keys_row, verdict_keys(mode, "your cookie"), palette.faint)
   } else {
-    news = match scene.mode {
+    news = match mode {
       :evening => outcome(cookie, party, as_left)
       :practice => practice_outcome(cookie, party)
     }
 
     frame.put(1, advice_row, news, palette.for_truth(not cookie.costs_a_star()))
-    frame.put(1, keys_row, verdict_keys(scene.mode, "the house's fortune"), palette.faint)
+    frame.put(1, keys_row, verdict_keys(mode, "the house's fortune"), palette.faint)
   }
 }
 
