@@ -2,8 +2,8 @@
 import bytes { Bytes }
 import time { Date }
 import ./cookie { Cookie }
-import ./evening { starting_stars }
 import ./party { menu }
+import ./tally { starting_stars }
 
 // A seed that the game chooses is below this, so that it's short enough to pass on.
 pub const short_seeds = 1_000_000
@@ -30,13 +30,11 @@ pub data Entry {
   where cookies.size <= menu.size
     and cookies.count(cookie => cookie.costs_a_star()) <= starting_stars
 
-pub fn Entry.score(self) -> Int { @cookies.sum(cookie => cookie.points()) }
+pub fn Entry.score(self) -> Int { tally.score(@cookies) }
 
-pub fn Entry.stars(self) -> Int {
-  starting_stars - @cookies.count(cookie => cookie.costs_a_star())
-}
+pub fn Entry.stars(self) -> Int { tally.stars(@cookies) }
 
-pub fn Entry.is_finished(self) -> Bool { @stars() == 0 or @cookies.size == menu.size }
+pub fn Entry.is_finished(self) -> Bool { tally.is_finished(@cookies) }
 
 pub fn Entry.is_solved(self, course: Size) -> Bool {
   @mastered.has(course) or @cookies[course].solves(menu[course].passersby)

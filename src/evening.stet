@@ -3,8 +3,7 @@ import random { Rng }
 import ./cookie { Cookie, Seconds, bake, points_due, seconds_to_harden, stars_lost }
 import ./draft { Draft }
 import ./party { Party, deal, menu }
-
-pub const starting_stars = 3
+import ./tally
 
 // Time passes in ticks, so the clock stops whenever nobody calls `tick`.
 pub const ticks_per_second = 10
@@ -79,7 +78,7 @@ pub fn Evening.score(self) -> Int {
         0
       }
 
-  @cookies.sum(cookie => cookie.points())
+  tally.score(@cookies)
 }
 
 pub fn Evening.stars(self) -> Int {
@@ -88,7 +87,7 @@ pub fn Evening.stars(self) -> Int {
     == @earlier_stars()
       - if @served() is some(cookie) { stars_lost(cookie.fortune(), @party) } else { 0 }
 
-  starting_stars - @cookies.count(cookie => cookie.costs_a_star())
+  tally.stars(@cookies)
 }
 
 pub fn Evening.seconds_left(self) -> Seconds {
@@ -104,7 +103,7 @@ pub fn Evening.served(self) -> Cookie? { @cookies.get(@course) }
 pub fn Evening.is_over(self) -> Bool {
   claim result == (@served() is not none and (@stars() == 0 or @course == 7))
 
-  @stars() <= 0 or @cookies.size == menu.size
+  tally.is_finished(@cookies)
 }
 
 // Bakes the fortune on the slip, if it's a whole one and this table is still waiting.

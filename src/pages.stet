@@ -2,12 +2,12 @@
 import extra/tui { Frame }
 import ./cookie { Cookie, points_per_passerby, seconds_to_harden }
 import ./draft { Phrase, sentence }
-import ./evening { starting_stars }
 import ./game { Game, Warning }
 import ./palette
 import ./party { menu }
 import ./slip
 import ./table_page { stars }
+import ./tally { starting_stars }
 
 pub const keys_row = 23
 

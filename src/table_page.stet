@@ -3,13 +3,14 @@ import extra/tui { Frame }
 import ./app { App }
 import ./cookie { Cookie, points_per_passerby }
 import ./draft { Draft, Slip, sentence }
-import ./evening { Evening, starting_stars, ticks_to_harden }
+import ./evening { Evening, ticks_to_harden }
 import ./feedback { Feedback }
 import ./fortune { Fortune }
 import ./palette
 import ./party { Party, Person, menu }
 import ./practice { Practice }
 import ./slip
+import ./tally { starting_stars }
 import ./timeline { Reading }
 import ./week { Omen }
 
