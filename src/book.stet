@@ -22,13 +22,16 @@ pub data Entry {
   // One for each table that was served, in the order of the menu.
   cookies: List<Cookie> = [],
   // The positions of the tables that have been solved in practice.
-  mastered: List<Int> = [],
+  solved_in_practice: List<Int> = [],
   // A struck evening isn't listed. It's kept so that no other game can put it back, and so that its
   // seed still makes a replay.
   is_struck: Bool = false,
 }
   where cookies.size <= menu.size
     and cookies.count(cookie => cookie.costs_a_star()) <= starting_stars
+
+// Books have this field under its first name.
+pub Entry is Bytes { solved_in_practice as "mastered" }
 
 pub fn Entry.score(self) -> Int { tally.score(@cookies) }
 
@@ -37,7 +40,7 @@ pub fn Entry.stars(self) -> Int { tally.stars(@cookies) }
 pub fn Entry.is_finished(self) -> Bool { tally.is_finished(@cookies) }
 
 pub fn Entry.is_solved(self, course: Size) -> Bool {
-  @mastered.has(course) or @cookies[course].solves(menu[course].passersby)
+  @solved_in_practice.has(course) or @cookies[course].solves(menu[course].passersby)
 }
 
 pub fn Entry.solved_count(self) -> Int {
@@ -57,7 +60,7 @@ pub spec fn Entry.keeps(self, earlier: Entry) -> Bool {
     and (@is_struck or not earlier.is_struck)
     and @cookies.size >= earlier.cookies.size
     and @cookies[..earlier.cookies.size] == earlier.cookies
-    and every course in earlier.mastered { @mastered.has(course) }
+    and every course in earlier.solved_in_practice { @solved_in_practice.has(course) }
 }
 
 // Whether it can set the best score.
@@ -72,11 +75,14 @@ fn Entry.catch_up(edit self, news: Entry) {
   claim @keeps(old self)
   claim @cookies == old @cookies or @cookies == news.cookies
   claim if news.keeps(old self) { @cookies == news.cookies }
-  claim if news.mastered == old @mastered { @mastered == old @mastered }
+  claim if news.solved_in_practice == old @solved_in_practice {
+    @solved_in_practice == old @solved_in_practice
+  }
+
   claim @is_struck == (old @is_struck or news.is_struck)
 
   if news.cookies.first_items(@cookies.size) == @cookies { @cookies = news.cookies }
-  for course in news.mastered { @mastered.push_unique(course) }
+  for course in news.solved_in_practice { @solved_in_practice.push_unique(course) }
   if news.is_struck { @is_struck = true }
 }
 
@@ -96,7 +102,8 @@ pub spec fn Book.keeps(self, earlier: Book) -> Bool {
 // Whether the two have the same evenings and cookies, and so the same scores, stars and best.
 pub spec fn Book.scores_as(self, other: Book) -> Bool {
   @entries.size == other.entries.size and every at in 0..@entries.size {
-    @entries[at] == Entry { ..other.entries[at], mastered: @entries[at].mastered }
+    @entries[at]
+      == Entry { ..other.entries[at], solved_in_practice: @entries[at].solved_in_practice }
   }
 }
 
@@ -135,7 +142,7 @@ pub fn Book.put(edit self, news: Entry) {
 
   // The news is in the book afterwards.
   claim @entry(news.sitting) is some(kept)
-    and (every course in news.mastered { kept.mastered.has(course) })
+    and (every course in news.solved_in_practice { kept.solved_in_practice.has(course) })
     and kept.is_struck
       == (news.is_struck or (old self).entry(news.sitting) is some(earlier) and earlier.is_struck)
     and if (old self).entry(news.sitting) is some(was) and news.keeps(was) {

@@ -8,7 +8,11 @@ test "an evening is unfinished until its eighth cookie or its last star" {
 }
 
 test "a table is solved by missing all of its own passersby, or in practice" {
-  entry = Entry { ..entry_of("a", 1, [missing(3), missing(2), missing(3), :empty]), mastered: [3] }
+  entry = Entry {
+    ..entry_of("a", 1, [missing(3), missing(2), missing(3), :empty]),
+    solved_in_practice: [3],
+  }
+
   expect [0, 1, 2, 3].map(course => entry.is_solved(course)) == [true, false, false, true]
   expect (entry.solved_count(), entry.score(), entry.stars()) == (2, 800, 2)
 }
@@ -34,15 +38,15 @@ test "the best score leaves out replays, unfinished evenings and the one that's 
 }
 
 test "older news, or another cookie for the same table, takes nothing back" {
-  kept = Entry { ..entry_of("a", 1, [missing(1), :empty]), mastered: [1] }
+  kept = Entry { ..entry_of("a", 1, [missing(1), :empty]), solved_in_practice: [1] }
   cookies: List<Cookie> = each([], [missing(1)], [missing(3), :empty, :empty])
   expect book_of([kept, entry_of("a", 1, cookies)]).entries == [kept]
 }
 
 test "practice in one game and a new cookie in another are both kept, in either order" {
-  practiced = Entry { ..entry_of("a", 1, [:empty]), mastered: [0] }
+  practiced = Entry { ..entry_of("a", 1, [:empty]), solved_in_practice: [0] }
   played = entry_of("a", 1, [:empty, missing(1)])
-  both = Entry { ..played, mastered: [0] }
+  both = Entry { ..played, solved_in_practice: [0] }
   expect book_of([practiced, played]).entries == [both]
   expect book_of([played, practiced]).entries == [both]
 }

@@ -26,7 +26,7 @@ fn saved_entries() -> List<Entry> { (shelf().read() else panic("it isn't a book"
 
 test "any cookies are read back as they were saved" (seed: Int, cookies: [Cookie; 3]) {
   var journal = opened()
-  entry = Entry { ..entry_of("a", seed, cookies), mastered: [2] }
+  entry = Entry { ..entry_of("a", seed, cookies), solved_in_practice: [2] }
   save(edit journal, entry)
   expect journal.is_saved() and saved_entries() == [entry]
 }
@@ -37,7 +37,7 @@ test "a book that an earlier version saved opens with everything in it" {
   expect [first, replay].all(entry => entry.sitting.seed == 7 and entry.date == today)
   expect first.cookies.map(cookie => cookie.points()) == [190, 390, 0, 0, 0]
   expect replay.cookies.map(cookie => cookie.points()) == [390]
-  expect first.mastered == [0] and not first.is_replay and replay.is_replay
+  expect first.solved_in_practice == [0] and not first.is_replay and replay.is_replay
   expect not first.is_struck and not replay.is_struck
 }
 
@@ -177,7 +177,8 @@ test "a strike is kept when the book is removed, and goes into the new one" {
 }
 
 test "in whatever order games strike, play and practice one evening, it alone ends up struck" {
-  (doomed, other) = (entry_of("a", 1, [:empty]), Entry { ..finished("a", 2, 1), mastered: [0] })
+  (doomed, other) =
+    (entry_of("a", 1, [:empty]), Entry { ..finished("a", 2, 1), solved_in_practice: [0] })
   var first = opened()
   save(edit first, doomed)
   save(edit first, other)
@@ -198,7 +199,7 @@ test "in whatever order games strike, play and practice one evening, it alone en
 
   expect are_saved == [true, true, true, true]
   expect saved_entries()
-    == [Entry { ..struck(doomed), cookies: [:empty, missing(1)], mastered: [0] }, other]
+    == [Entry { ..struck(doomed), cookies: [:empty, missing(1)], solved_in_practice: [0] }, other]
 }
 
 test "a power cut at any point of a strike loses nothing else, and keeps it if it was saved" {

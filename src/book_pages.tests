@@ -247,7 +247,7 @@ test "striking at the end of a long list brings newer evenings into sight" {
 }
 
 test "any keys in the list strike what a plain list of seeds says" (picks: [u8; 40]) {
-  entries = List.filled_by(6, seed => Entry { ..finished("a", seed, 1), mastered: [1] })
+  entries = List.filled_by(6, seed => Entry { ..finished("a", seed, 1), solved_in_practice: [1] })
   var player = reading(entries)
   var seeds: List<Int> = [5, 4, 3, 2, 1, 0], row = 0, is_asking = false
   for pick in picks {

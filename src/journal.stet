@@ -72,7 +72,7 @@ pub fn Journal.record_solved(edit self, sitting: Sitting, course: Size) {
   claim @book.entry(sitting) is some(solved) and solved.is_solved(course)
 
   var entry = @book.entry(sitting) else panic("only the book's evenings are practiced")
-  if not entry.is_solved(course) { entry.mastered.push(course) }
+  if not entry.is_solved(course) { entry.solved_in_practice.push(course) }
   @record(entry)
 }
 

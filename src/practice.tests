@@ -91,7 +91,7 @@ test "solving a table is all that the book remembers, and for that evening alone
 
   expect player.entries() == before
   player.types("k b l\r{escape}")
-  expect player.entries() == [Entry { ..before[0], mastered: [0] }, before[1]]
+  expect player.entries() == [Entry { ..before[0], solved_in_practice: [0] }, before[1]]
   expect player.rows()[4] == "> ✓ you will sing in public before you kiss someone 1 of 3 solved 100"
   expect player.rows().last() == "Up/Down choose Enter practice Esc back Q quit"
 

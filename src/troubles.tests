@@ -38,7 +38,7 @@ fn News.is_in_book(self) -> Bool {
   shelved().any(entry => match self {
     :evening => entry.sitting.seed == 8
     :cookie => entry.sitting.seed == 8 and entry.cookies.size == 1
-    :solved => entry.mastered.has(2)
+    :solved => entry.solved_in_practice.has(2)
     :strike => entry.is_struck
   })
 }
