@@ -2,11 +2,10 @@
 import extra/tui { Frame, Style }
 import ./book { Book, Entry }
 import ./journal { Journal }
-import ./pages { draw_cookie, keys_row }
+import ./page_parts { draw_cookie, keys_row, stars }
 import ./palette
 import ./party { menu }
 import ./reader { Reader, rows_shown }
-import ./table_page { stars }
 
 const list_top = 4
 

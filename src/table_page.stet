@@ -6,11 +6,11 @@ import ./draft { Draft, Slip, sentence }
 import ./evening { Evening, ticks_to_harden }
 import ./feedback { Feedback }
 import ./fortune { Fortune }
+import ./page_parts { keys_row, stars }
 import ./palette
 import ./party { Party, Person, menu }
 import ./practice { Practice }
 import ./slip
-import ./tally { starting_stars }
 import ./timeline { Reading }
 import ./week { Omen }
 
@@ -18,7 +18,6 @@ const weeks_top = 2
 const slip_top = 15
 const meaning_top = 19
 const advice_row = 22
-const keys_row = 23
 
 const clock_width = 57
 const hurry_seconds = 15
@@ -47,7 +46,7 @@ pub fn draw(edit frame: Frame, app: App) {
 }
 
 pub fn draw_practice(edit frame: Frame, practice: Practice) {
-  draw_title(edit frame, practice.course)
+  draw_name_and_course(edit frame, practice.course)
   frame.put(71, 0, "Practice", palette.strong)
   draw_table(
     edit frame,
@@ -77,16 +76,14 @@ fn draw_table(
   }
 }
 
-pub fn stars(count: Int) -> Text { "★".repeat(count) + "☆".repeat(starting_stars - count) }
-
-fn draw_title(edit frame: Frame, course: Int) {
+fn draw_name_and_course(edit frame: Frame, course: Int) {
   frame.put(1, 0, "Fortunes That Come True", palette.gold)
   frame.put(39, 0, "Table {course + 1} of {menu.size}", palette.plain)
 }
 
 fn draw_header(edit frame: Frame, app: App) {
   standing = app.standing()
-  draw_title(edit frame, app.evening.course)
+  draw_name_and_course(edit frame, app.evening.course)
   frame.put(58, 0, stars(standing.stars), palette.gold)
   frame.put(68, 0, "Score {"{standing.score}".pad_start(5)}", palette.strong)
 }

@@ -2,16 +2,14 @@
 import time { Date }
 import extra/term_ui as ui
 import extra/tui { Event, Frame }
+import ./bill_page
 import ./book_pages
 import ./evening { ticks_per_second }
 import ./game { Game, Input }
 import ./journal { Journal }
-import ./pages
+import ./page_parts { draw_warnings, page_columns, page_rows }
+import ./rules_page
 import ./table_page
-
-// Every page is this size, and is centered on a larger screen.
-const page_columns = 80
-const page_rows = 24
 
 // This runs again after every key or timer, so it changes the game only inside a handler. `save`
 // is called there too, so that nothing is seen before it has been saved.
@@ -53,20 +51,20 @@ fn play(edit game: Game, today: Date, save: fn(edit Journal)) {
 
 fn draw(edit frame: Frame, game: Game) {
   match game.screen() {
-    :title => pages.draw_title(edit frame, game.journal.has_been_read())
+    :title => rules_page.draw_title(edit frame, game.journal.has_been_read())
     :table | :verdict => table_page.draw(edit frame, game.app)
-    :pause => pages.draw_rules(edit frame, "The cookie will wait", "Enter resume   Q quit")
-    :bill => pages.draw_bill(edit frame, game)
+    :pause => rules_page.draw(edit frame, "The cookie will wait", "Enter resume   Q quit")
+    :bill => bill_page.draw(edit frame, game)
     :evenings(reader) => book_pages.draw_evenings(edit frame, reader, game.journal)
     :cookies(reader, entry) =>
       book_pages.draw_cookies(edit frame, game.journal.book.value, entry, reader.course)
     :practice_table(practice) | :practice_verdict(practice) =>
       table_page.draw_practice(edit frame, practice)
     :practice_rules =>
-      pages.draw_rules(edit frame, "There's no clock in practice", "Any key back to the table")
+      rules_page.draw(edit frame, "There's no clock in practice", "Any key back to the table")
   }
 
-  pages.draw_warnings(edit frame, game.warnings())
+  draw_warnings(edit frame, game.warnings())
 }
 
 // Returns false for the keys that the library looks after.
