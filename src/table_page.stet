@@ -67,12 +67,20 @@ fn draw_table(
   served: Cookie?,
   feedback: Feedback,
 ) {
-  if served is some(cookie) {
-    draw_served(edit frame, mode, party, draft.slip(), cookie, feedback)
+  cookie = served else return draw_writing(edit frame, mode, party, draft, feedback.was_refused)
+  shown = if feedback.shows_house { party.house_fortune } else { cookie.fortune() }
+  if shown is some(fortune) {
+    draw_judged(edit frame, party, Reading { fortune, days: feedback.days_revealed() })
   } else {
-    draw_weeks(edit frame, party, draft.omens(), none)
-    draw_draft(edit frame, draft, feedback.was_refused)
-    frame.put(1, keys_row, writing_keys(mode), palette.faint)
+    draw_unjudged(edit frame, party, draft.slip())
+  }
+
+  if not feedback.is_revealed() {
+    draw_reveal(edit frame, mode, cookie, feedback.days_revealed())
+  } else if feedback.shows_house {
+    draw_house_caption(edit frame, mode)
+  } else {
+    draw_verdict(edit frame, mode, cookie, party, draft)
   }
 }
 
@@ -121,6 +129,12 @@ fn draw_group(edit frame: Frame, top: Int, people: [Person], lit: [Omen], readin
   for at, person in people { timeline.draw(edit frame, top + at, person, lit, reading) }
 }
 
+fn draw_writing(edit frame: Frame, mode: Mode, party: Party, draft: Draft, was_refused: Bool) {
+  draw_weeks(edit frame, party, draft.omens(), none)
+  draw_draft(edit frame, draft, was_refused)
+  frame.put(1, keys_row, writing_keys(mode), palette.faint)
+}
+
 fn draw_draft(edit frame: Frame, draft: Draft, was_refused: Bool) {
   border = if draft.has_typo() or was_refused { palette.bad } else { palette.gold }
   frame.cursor = slip.draw(edit frame, slip_top, draft.slip(), border)
@@ -156,58 +170,41 @@ fn draw_draft(edit frame: Frame, draft: Draft, was_refused: Bool) {
   }
 }
 
-fn draw_served(
-  edit frame: Frame,
-  mode: Mode,
-  party: Party,
-  as_left: Slip,
-  cookie: Cookie,
-  feedback: Feedback,
-) {
-  shown = if feedback.shows_house { party.house_fortune } else { cookie.fortune() }
-  if shown is some(fortune) {
-    draw_weeks(edit frame, party, fortune.omens(), Reading {
-      fortune,
-      days: feedback.days_revealed(),
-    })
+// The weeks and the slip, for the player's fortune or the house's.
+fn draw_judged(edit frame: Frame, party: Party, reading: Reading) {
+  draw_weeks(edit frame, party, reading.fortune.omens(), reading)
+  whole = Slip { written: sentence(reading.fortune), suggested: "" }
+  _ = slip.draw(edit frame, slip_top, whole, palette.faint)
+  slip.draw_meaning(edit frame, meaning_top, reading.fortune)
+}
 
-    _ = slip.draw(
-      edit frame,
-      slip_top,
-      Slip { written: sentence(fortune), suggested: "" },
-      palette.faint,
-    )
-    slip.draw_meaning(edit frame, meaning_top, fortune)
-  } else {
-    draw_weeks(edit frame, party, [], none)
-    kept = if as_left.is_begun() { as_left } else { Slip { written: "", suggested: "" } }
-    _ = slip.draw(edit frame, slip_top, kept, palette.faint)
+// The weeks and the slip, for an empty cookie.
+fn draw_unjudged(edit frame: Frame, party: Party, as_left: Slip) {
+  draw_weeks(edit frame, party, [], none)
+  kept = if as_left.is_begun() { as_left } else { Slip { written: "", suggested: "" } }
+  _ = slip.draw(edit frame, slip_top, kept, palette.faint)
+}
+
+fn draw_reveal(edit frame: Frame, mode: Mode, cookie: Cookie, day: Int) {
+  news = if cookie is :empty { "Time's up!" } else { "The week goes by… {timeline.day_names[day]}" }
+  frame.put(1, advice_row, news, palette.gold)
+  if mode is :practice { frame.put(1, keys_row, practice_keys, palette.faint) }
+}
+
+fn draw_house_caption(edit frame: Frame, mode: Mode) {
+  frame.put(3, slip_top, " The house's fortune ", palette.gold)
+  frame.put(1, advice_row, "This one fits every diner, and none of the passersby.", palette.gold)
+  frame.put(1, keys_row, verdict_keys(mode, "your cookie"), palette.faint)
+}
+
+fn draw_verdict(edit frame: Frame, mode: Mode, cookie: Cookie, party: Party, draft: Draft) {
+  news = match mode {
+    :evening => outcome(cookie, party, draft.slip())
+    :practice => practice_outcome(cookie, party)
   }
 
-  if not feedback.is_revealed() {
-    news = if cookie is :empty {
-      "Time's up!"
-    } else {
-      "The week goes by… {timeline.day_names[feedback.days_revealed()]}"
-    }
-
-    if mode is :practice { frame.put(1, keys_row, practice_keys, palette.faint) }
-    return frame.put(1, advice_row, news, palette.gold)
-  }
-
-  if feedback.shows_house {
-    frame.put(3, slip_top, " The house's fortune ", palette.gold)
-    frame.put(1, advice_row, "This one fits every diner, and none of the passersby.", palette.gold)
-    frame.put(1, keys_row, verdict_keys(mode, "your cookie"), palette.faint)
-  } else {
-    news = match mode {
-      :evening => outcome(cookie, party, as_left)
-      :practice => practice_outcome(cookie, party)
-    }
-
-    frame.put(1, advice_row, news, palette.for_truth(not cookie.costs_a_star()))
-    frame.put(1, keys_row, verdict_keys(mode, "the house's fortune"), palette.faint)
-  }
+  frame.put(1, advice_row, news, palette.for_truth(not cookie.costs_a_star()))
+  frame.put(1, keys_row, verdict_keys(mode, "the house's fortune"), palette.faint)
 }
 
 fn outcome(cookie: Cookie, party: Party, as_left: Slip) -> Text {
