@@ -82,32 +82,28 @@ pub fn BookFile.sync(self, edit journal: Journal) {
 
   // Reading takes no turn, so other games' evenings are seen even if nothing can be written.
   found = @read()
-  var outcome = journal.settled(found)
-  if found is some(book) and not outcome.is_saved() {
-    outcome = @write(journal, is_new: book.entries.is_empty()) else outcome
-  }
-
-  journal = outcome
+  is_new = found is some(book) and book.entries.is_empty()
+  as_read = journal.settled(found)
+  needs_writing = as_read.is_readable() and not as_read.is_saved()
+  journal = if needs_writing { @write(journal, as_read, is_new) } else { as_read }
 }
 
-// Another game may save before this one has its turn, so the journal is settled afresh against
-// what's there then. Returns that journal, which is still unsaved if the write failed, or none if
-// there was no turn with a book to read.
-fn BookFile.write(self, journal: Journal, is_new: Bool) -> Journal? {
+// Another game may save before this one has its turn, so `unsynced` is settled afresh against
+// what's there then. If the save fails, the result is unsaved, and goes by the latest reading.
+fn BookFile.write(self, unsynced: Journal, take as_read: Journal, is_new: Bool) -> Journal {
   if is_new and self is :usual(folder) {
-    io.make_folders(folder) catch _ { return none }
+    io.make_folders(folder) catch _ { return as_read }
   }
 
-  var outcome: Journal? = none
+  var outcome = as_read
   io.update(@path(), wait: longest_wait, contents => {
-    settled = journal.settled(book_in(contents))
-    outcome = settled
-    encode(settled.book.value)
+    outcome = unsynced.settled(book_in(contents))
+    encode(outcome.book.value)
   }) catch _ {
     return outcome
   }
 
-  if edit outcome is some(written) { written.mark_saved() }
+  outcome.mark_saved()
   outcome
 }
 

@@ -156,8 +156,8 @@ fn Journal.mark_unreadable(edit self) {
 
 // The journal once its request has been met by a look at the file. `found` is none if the file
 // couldn't be read, and then an agreed strike goes by the book in memory.
-pub fn Journal.settled(take self, found: Book?) -> Journal {
-  claim if found is some(book) {
+pub fn Journal.settled(take self, take found: Book?) -> Journal {
+  claim if old found is some(book) {
     obeys(result.book.value, (old self).agreed_strike(), (old self).merged_into(book))
   } else {
     obeys(result.book.value, (old self).agreed_strike(), old @book.value)
