@@ -1,28 +1,12 @@
-import file_details
 import sim
 import system { FakeDisk }
 import tasks
 import ./book { Entry }
 import ./cookie { Cookie }
+import ./disk { book_on_disk, opened, save, saved_entries, strike }
 import ./samples { entry_of, finished, missing, old_book, struck, today }
 
 with Fs, Disk, FileInfo, FileControl = FakeDisk.new()
-
-fn shelf() -> BookFile { BookFile.named("book") }
-
-fn opened() -> Journal { Journal.new(shelf().read()) }
-
-fn save(edit journal: Journal, entry: Entry) {
-  journal.record(entry)
-  shelf().sync(edit journal)
-}
-
-fn strike(edit journal: Journal, entry: Entry) {
-  journal.agree_to_strike(entry)
-  shelf().sync(edit journal)
-}
-
-fn saved_entries() -> List<Entry> { (shelf().read() else panic("it isn't a book")).entries }
 
 test "any cookies are read back as they were saved" (seed: Int, cookies: [Cookie; 3]) {
   var journal = opened()
@@ -81,7 +65,7 @@ test "a folder, a device or a file that can't be read isn't a book" {
   save(edit journal, entry_of("a", 1))
   Fs.denied = ["book"]
   io.make_folders("folder")
-  expect shelf().read() is none
+  expect book_on_disk().read() is none
   expect BookFile.named("folder").read() is none and BookFile.named("/dev/null").read() is none
 }
 
@@ -111,7 +95,7 @@ test "a book that's all saved needn't be written to be read again" {
   save(edit journal, finished("a", 1, 1))
   changes = Fs.changes_tried
   journal.request_sync()
-  shelf().sync(edit journal)
+  book_on_disk().sync(edit journal)
   expect journal.is_saved() and Fs.changes_tried == changes
 }
 
@@ -122,7 +106,7 @@ test "if the book is removed, this run's evenings go into a new one" {
   save(edit journal, finished("b", 7, 3))
   io.remove("book")
   journal.request_sync()
-  shelf().sync(edit journal)
+  book_on_disk().sync(edit journal)
   expect saved_entries() == [Entry { ..finished("b", 7, 3), is_replay: true }]
 }
 
@@ -171,7 +155,7 @@ test "a strike is kept when the book is removed, and goes into the new one" {
   strike(edit journal, finished("a", 7, 1))
   io.remove("book")
   journal.request_sync()
-  shelf().sync(edit journal)
+  book_on_disk().sync(edit journal)
   save(edit earlier, entry_of("a", 8))
   expect saved_entries() == [struck(finished("a", 7, 1)), entry_of("a", 8)]
 }
@@ -193,7 +177,7 @@ test "in whatever order games strike, play and practice one evening, it alone en
       }
     }
 
-    shelf().sync(edit journal)
+    book_on_disk().sync(edit journal)
     journal.is_saved()
   }))
 
@@ -239,7 +223,7 @@ test "a strike waits again if the book is set back to before it" {
   Fs.files["book"] = before
   Fs.free_bytes = 0
   journal.request_sync()
-  shelf().sync(edit journal)
+  book_on_disk().sync(edit journal)
   expect journal.has_unsaved_strike()
 }
 

@@ -1,4 +1,5 @@
-import ./player { Player, backspace, ctrl_u, down, escape, up }
+import ./keys { backspace, ctrl_u, down, escape, up }
+import ./player { Player }
 import ./samples { book_of, entry_of, finished, missing, struck }
 
 // A player who has just opened a book of these evenings, from the title page.
@@ -7,11 +8,6 @@ fn reading(entries: [Entry]) -> Player {
   expect player.sees("B book")
   player.types("b")
   player
-}
-
-fn Player.chosen(edit self) -> Text {
-  [row] = @rows().filter(row => row.starts_with(">")) else panic("there isn't one chosen row")
-  row
 }
 
 test "an empty book says so, has no best score, and Esc goes back to the title page" {

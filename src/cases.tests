@@ -3,21 +3,15 @@ import time
 import server/scenarios {
   read_file, read_file_bytes, remove_file, set_disk_fault, wait, write_file,
 }
+import ./keys { ctrl_c, ctrl_u, down, escape, never_true }
+import ./machine {
+  at_home, copy_of_book, entries_in, on_shelf, put_folder_back, shelf_book, take_folder_away,
+  with_shelf,
+}
 import ./main
 import ./onlooker { last_number }
-import ./running { Running, ctrl_c, never_true, not_everything }
+import ./running { Running, not_everything }
 import ./samples { old_book, struck, typed }
-import ./shelf {
-  copy_of_book, on_shelf, put_folder_back, shelf_book, shelved, take_folder_away, with_shelf,
-}
-
-const escape = "\x1b"
-const down = "\x1b[B"
-const ctrl_u = "\x15"
-
-fn at_home(scene: fn()) {
-  scenarios.run(main.main, autostart: false, settings: ["HOME=/home/me"], scene)
-}
 
 fn Running.total(self) -> Int {
   last_number(@rows().first_where(row => row.contains("Total")) else panic("there's no bill"))
@@ -27,8 +21,8 @@ fn Running.open_book(self) { @press("b", "Your book") }
 
 // Each of today's evenings on the screen, from its seed on.
 fn Running.evenings(self) -> List<Text> {
-  today = "{time.date(Clock.now())} "
-  @rows().filter_map(row => Text(try row.trim_prefix("> ").strip_prefix(today)))
+  date = "{time.date(Clock.now())} "
+  @rows().filter_map(row => Text(try row.trim_prefix("> ").strip_prefix(date)))
 }
 
 // A new game, with the book open.
@@ -173,10 +167,6 @@ test "a file that isn't a book is left alone, and the book has this run's evenin
 fn Running.strike(self) {
   @press("x", "Strike the")
   @press("y", "Esc back")
-}
-
-fn Running.chosen(self) -> Text {
-  @rows().first_where(row => row.starts_with(">")) else panic("nothing is chosen")
 }
 
 fn Running.ignores(self, keys: [Str]) {
@@ -397,13 +387,13 @@ test "Y asks again if the score has changed since the question" with scenarios {
     second = browsing()
     second.press("x", "seed 7, score 0?")
     first.serve("f")
-    [entry] = shelved() else panic("there's one evening")
+    [entry] = entries_in(shelf_book) else panic("there's one evening")
     expect 180 <= entry.score() <= 190
 
     second.press("y", "seed 7, score {entry.score()}?")
-    expect second.seeds() == "7" and shelved() == [entry]
+    expect second.seeds() == "7" and entries_in(shelf_book) == [entry]
     second.press("y", "no evenings")
-    expect shelved() == [struck(entry)]
+    expect entries_in(shelf_book) == [struck(entry)]
   })
 }
 
@@ -611,7 +601,7 @@ test "a strike that had to wait goes in whatever was scored since, and later coo
     first.next_table()
     first.serve("l b f")
     expect first.shows("Struck") and not first.shows("Not saved")
-    [entry] = shelved() else panic("there's one evening")
+    [entry] = entries_in(shelf_book) else panic("there's one evening")
     expect entry.is_struck
     expect entry.cookies.map(cookie => cookie.fortune())
       == [typed("f").fortune(), typed("l b f").fortune()]

@@ -35,6 +35,18 @@ pub fn look_at(screen: Str) -> Sight {
 // A practice table has no score, stars or clock to read.
 pub fn look_at_practice(screen: Str) -> Sight { look_at("0\n0\n{screen.lines()[2..].join("\n")}") }
 
+// The rows that aren't blank, with one space between their words.
+pub fn rows_of(screen: Str) -> List<Text> {
+  screen.lines().map(line => line.words().list().join(" ")).filter(row => row != "")
+}
+
+// The row that the pointer is on, in the book.
+pub fn chosen_row(screen: Str) -> Text {
+  [row] =
+    rows_of(screen).filter(row => row.starts_with(">")) else panic("there isn't one chosen row")
+  row
+}
+
 pub fn last_number(line: Str) -> Int {
   line.words().last()?.to_int() else panic("no number ends: {line}")
 }

@@ -2,18 +2,15 @@
 import extra/term_ui as ui
 import extra/tui { Frame }
 import ./book { Book }
+import ./disk { book_on_disk }
 import ./game { Game }
 import ./journal { Journal }
+import ./keys { never_true }
+import ./onlooker { chosen_row, rows_of }
 import ./samples { today }
 import ./view
 
-pub const backspace = "\x7f"
-pub const escape = "\x1b"
-pub const ctrl_u = "\x15"
-pub const up = "\x1b[A"
-pub const down = "\x1b[B"
-
-pub data Player { game: Game, session: ui.Session }
+pub data Player { game: Game, session: ui.Session, has_file: Bool = false }
 
 // `book` is none if there's no file to keep it in.
 pub fn Player.at_title(seed: Int, book: Book? = Book.new()) -> Player {
@@ -28,6 +25,11 @@ pub fn Player.new(seed: Int = 1) -> Player {
   player
 }
 
+// A player at the title page, whose book is on the test's fake disk.
+pub fn Player.with_file(seed: Int) -> Player {
+  Player { ..Player.at_title(seed, book_on_disk().read()), has_file: true }
+}
+
 // The book stays in memory, and every save succeeds unless the journal began without a file.
 fn pretend_to_save(edit journal: Journal) {
   if not journal.is_due() { return }
@@ -35,9 +37,13 @@ fn pretend_to_save(edit journal: Journal) {
   if journal.is_readable() { journal.mark_saved() }
 }
 
+fn sync(edit journal: Journal, has_file: Bool) {
+  if has_file { book_on_disk().sync(edit journal) } else { pretend_to_save(edit journal) }
+}
+
 pub fn Player.frame(edit self) -> Frame {
   @session.render((edit provider) => with ui.View = edit provider {
-    view.show(edit @game, today, (edit journal) => pretend_to_save(edit journal))
+    view.show(edit @game, today, (edit journal) => sync(edit journal, @has_file))
   })
 }
 
@@ -62,21 +68,20 @@ pub fn Player.jots(edit self, letters: Str) {
 
 pub fn Player.skips(edit self, time: Duration) {
   for _ in 0..time.ms() / 100 { @game.tick() }
-  @game.sync(pretend_to_save)
+  @game.sync((edit journal) => sync(edit journal, @has_file))
 }
 
 // Serves each of these, and then false fortunes until the bill comes.
 pub fn Player.plays_out(edit self, fortunes: [Str]) {
   var served = 0
   while not @sees("Total") {
-    @types("{fortunes.get(served) else "s an n s"}\r")
+    @types("{fortunes.get(served) else never_true}\r")
     @skips(3s)
     @types("\r")
     served += 1
   }
 }
 
-// The rows that aren't blank, with one space between their words.
-pub fn Player.rows(edit self) -> List<Text> {
-  @frame().text().lines().map(line => line.words().list().join(" ")).filter(row => row != "")
-}
+pub fn Player.rows(edit self) -> List<Text> { rows_of(@frame().text()) }
+
+pub fn Player.chosen(edit self) -> Text { chosen_row(@frame().text()) }

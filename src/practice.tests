@@ -1,8 +1,9 @@
 import ./book { Entry }
 import ./draft { sentence }
 import ./fortune { Fortune }
+import ./keys { ctrl_u, down, escape }
 import ./onlooker { Sight, look_at, look_at_practice }
-import ./player { Player, ctrl_u, down, escape }
+import ./player { Player }
 import ./samples { book_of, finished }
 
 // A player who has played seed 7, and come back to its first table.

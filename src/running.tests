@@ -1,9 +1,8 @@
 // Plays the real main on a simulated machine, where several games can share a disk.
 import extra/tui
 import server/scenarios { HostProcess, becomes_true, start_command }
-
-// This is false of everyone.
-pub const never_true = "s an n s"
+import ./keys { ctrl_c, never_true }
+import ./onlooker { chosen_row, rows_of }
 
 pub data Running { process: HostProcess }
 
@@ -21,10 +20,9 @@ pub fn Running.screen(self) -> Text {
 
 pub fn Running.shows(self, text: Str) -> Bool { @screen().contains(text) }
 
-// The rows that aren't blank, with one space between their words.
-pub fn Running.rows(self) -> List<Text> {
-  @screen().lines().map(line => line.words().list().join(" ")).filter(row => row != "")
-}
+pub fn Running.rows(self) -> List<Text> { rows_of(@screen()) }
+
+pub fn Running.chosen(self) -> Text { chosen_row(@screen()) }
 
 // Types the keys, and waits for the screen to show the text.
 pub fn Running.press(self, keys: Str, expected: Str) {
@@ -52,7 +50,6 @@ pub fn Running.quit(self) {
   expect @process.wait_for_exit(1s) == 0
 }
 
-pub const ctrl_c = "\x03"
 pub const not_everything = "fortunes: not everything was saved in your book"
 
 // Quits by Q or Ctrl-C. Returns what was printed once the terminal had been put back.

@@ -4,26 +4,14 @@ import sim
 import tasks
 import time
 import server/scenarios { power_loss, read_file_bytes, set_disk_fault, wait, write_file }
-import ./book { Entry }
-import ./book_file
+import ./keys { never_true }
+import ./machine { at_home, entries_in, on_machine, usual_book }
 import ./main
-import ./running { Running, never_true, not_everything }
+import ./running { Running, not_everything }
 import ./samples { old_book, typed }
-import ./shelf { on_machine }
-
-fn at_home(scene: fn()) {
-  scenarios.run(main.main, autostart: false, settings: ["HOME=/home/me"], scene)
-}
-
-const usual_book = "/home/me/.local/share/fortunes/book"
-
-fn entries_in(path: Str) -> List<Entry> {
-  contents = read_file_bytes(path) else return []
-  (book_file.decode(contents) else panic("it isn't a book")).entries
-}
 
 test "the book is where --book says, or else in the user's place for data" with scenarios {
-  (arguments, xdg, path) = each(
+  (arguments, xdg, path) = each<(Str, Str, Path)>(
     ("--book mine", "XDG_DATA_HOME=/xdg", "mine"),
     ("", "XDG_DATA_HOME=/xdg", "/xdg/fortunes/book"),
     ("", "XDG_DATA_HOME=", usual_book),
@@ -35,7 +23,7 @@ test "the book is where --book says, or else in the user's place for data" with 
 }
 
 test "LOCALAPPDATA comes before HOME, and XDG_DATA_HOME before both" with scenarios {
-  (xdg, path) = each(("", "/local/fortunes/book"), ("/xdg", "/xdg/fortunes/book"))
+  (xdg, path) = each<(Str, Path)>(("", "/local/fortunes/book"), ("/xdg", "/xdg/fortunes/book"))
   settings: List<Text> = ["HOME=/home/me", "LOCALAPPDATA=/local", "XDG_DATA_HOME={xdg}"]
   scenarios.run(main.main, autostart: false, settings: settings, () => {
     if not xdg.is_empty() { write_file("/local/fortunes/book", old_book()) }

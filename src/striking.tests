@@ -2,60 +2,42 @@
 import sim
 import system { FakeDisk }
 import tasks
-import extra/term_ui as ui
 import ./book { Entry }
-import ./book_file { BookFile }
-import ./game { Game }
-import ./journal { Journal }
+import ./disk { book_on_disk, opened, save, saved_entries, strike }
+import ./keys { down, up }
 import ./onlooker { last_number }
-import ./player { down, up }
+import ./player { Player }
 import ./samples { entry_of, missing, struck, today }
-import ./view
 
 with Fs, Disk, FileInfo, FileControl = FakeDisk.new()
 
-fn file() -> BookFile { BookFile.named("book") }
-
-fn saved_entries() -> List<Entry> { (file().read() else panic("it isn't a book")).entries }
-
 // Another game saves this. Returns the evening as that game then sees it.
 fn rival_saves(news: Entry) -> Entry {
-  var journal = Journal.new(file().read())
-  journal.record(news)
-  file().sync(edit journal)
+  var journal = opened()
+  save(edit journal, news)
   expect journal.is_saved()
   journal.book.entry(news.sitting) else panic("it was just recorded")
 }
 
-data Striker { game: Game, session: ui.Session, screen: Text = "" }
-
-// A game with the list open.
-fn Striker.new() -> Striker {
-  game = Game.new("now", 50, Journal.new(file().read()))
-  var striker = Striker { game, session: ui.Session.new((80, 24)) }
-  striker.types("")
-  striker.types("b")
-  striker
-}
-
-fn Striker.types(edit self, keys: Str) {
-  @session.send_keys(keys, uses_alt: false)
-  frame = @session.render((edit provider) => with ui.View = edit provider {
-    view.show(edit @game, today, (edit journal) => file().sync(edit journal))
-  })
-
-  @screen = frame.text()
+// A game with the file's list open.
+fn at_list() -> Player {
+  var player = Player.with_file(50)
+  expect player.sees("B book")
+  player.types("b")
+  player
 }
 
 // The seed and the score that the question names.
-fn Striker.question(self) -> (Int, Int)? {
-  line = try @screen.lines().first_where(line => line.contains("Strike the"))
+fn Player.question(edit self) -> (Int, Int)? {
+  screen = @frame().text()
+  line = try screen.lines().first_where(line => line.contains("Strike the"))
   (seed, score) = line.trim().trim_suffix("?").cut_text(", score")
   (last_number(seed), last_number(try score))
 }
 
-fn Striker.chosen_seed(self) -> Int? {
-  line = try @screen.lines().first_where(line => line.starts_with(" >"))
+fn Player.chosen_seed(edit self) -> Int? {
+  screen = @frame().text()
+  line = try screen.lines().first_where(line => line.starts_with(" >"))
   (try line.words().get(2)).to_int()
 }
 
@@ -81,7 +63,7 @@ test "whatever another game saves, the question names the file's score, and Y st
   steps: [Step; 24],
 ) {
   for seed in 0..3 { _ = rival_saves(entry_of("rival", seed)) }
-  var striker = Striker.new()
+  var striker = at_list()
   for step in steps {
     take_rival_step(step)
     key = match step {
@@ -111,13 +93,13 @@ test "if Y races another game's cookie, the strike comes first or else is asked 
   scored = entry_of("rival", 7, [missing(3)])
   sim.set_max_delay(5ms)  // After three seconds, a save rightly gives up its wait.
   [was_asked_again, was_struck_first] = simulate(only: [], () => {
-    var striker = Striker.new()
+    var striker = at_list()
     striker.types("x")
     tasks.map_index(2, at => {
       if at == 1 { return rival_saves(scored).is_struck }
       var game = copy striker.game
       _ = game.press(:key(:char('y')), today)
-      game.sync((edit journal) => file().sync(edit journal))
+      game.sync((edit journal) => book_on_disk().sync(edit journal))
       game.question() is not none
     })
   }) else panic("there are two games")

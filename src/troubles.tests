@@ -1,9 +1,9 @@
 // Meets each kind of trouble with the book at each point of a run, through the real main.
 import server/scenarios { remove_file, write_file }
-import ./player { down, escape }
-import ./running { Running, ctrl_c, not_everything }
+import ./keys { ctrl_c, down, escape }
+import ./machine { Trouble, entries_in, on_shelf, shelf_book, with_shelf }
+import ./running { Running, not_everything }
 import ./samples { old_book }
-import ./shelf { Trouble, on_shelf, shelf_book, shelved, with_shelf }
 
 // All that a player can add to the book.
 type News = evening | cookie | solved | strike
@@ -35,7 +35,7 @@ fn News.make(self, game: Running) {
 }
 
 fn News.is_in_book(self) -> Bool {
-  shelved().any(entry => match self {
+  entries_in(shelf_book).any(entry => match self {
     :evening => entry.sitting.seed == 8
     :cookie => entry.sitting.seed == 8 and entry.cookies.size == 1
     :solved => entry.solved_in_practice.has(2)
@@ -173,7 +173,9 @@ test "whatever was wrong at the start, news is saved at once when it's been put 
     news = each(News.all)
     game = news.approach(each(Trouble.all).at_start())
     news.make(game)
-    expect news.is_in_book() and shelved()[0].score() == 580 and game.last_words() == ""
+    expect news.is_in_book()
+      and entries_in(shelf_book)[0].score() == 580
+      and game.last_words() == ""
   })
 }
 

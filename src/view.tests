@@ -1,9 +1,10 @@
 import ./app { App }
 import ./draft { sentence }
 import ./fortune { Fortune, Link }
+import ./keys { backspace, ctrl_u, escape }
 import ./onlooker { Sight, follows_rule, keys_by_rules, last_number, look_at, offers_on }
 import ./party { Person }
-import ./player { Player, backspace, ctrl_u, escape }
+import ./player { Player }
 import ./samples {
   book_of, entry_of, every_prediction, every_week_of, finished, keys_with_every_word, main_words,
   read_aloud, today, typed, week_of, will, will_never,

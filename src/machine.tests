@@ -1,18 +1,28 @@
-// A book that --book names, in a folder of its own on a simulated machine.
+// A simulated machine for the real main, the places where it keeps a book, and what can go wrong.
 import io
 import server/scenarios { main_host, read_file_bytes, set_disk_fault, write_file }
 import ./book { Entry }
-import ./book_file
+import ./disk { saved_entries }
 import ./main
 import ./running { Running }
 
+pub const usual_book = "/home/me/.local/share/fortunes/book"
+
+// The shelf is a folder, which a test can take away. --book names this file in it.
 pub const shelf_book = "shelf/book"
 
 pub fn on_machine(change: fn() fails io.Error) {
   main_host().run_function(() => change() catch e { panic("{e}") })
 }
 
-// The folder is there, and the book is missing.
+pub fn entries_in(path: Path) -> List<Entry> { main_host().run_function(() => saved_entries(path)) }
+
+// HOME is set, and has no book yet.
+pub fn at_home(scene: fn()) {
+  scenarios.run(main.main, autostart: false, settings: ["HOME=/home/me"], scene)
+}
+
+// The shelf is there, and the book is missing.
 pub fn with_shelf(scene: fn()) {
   scenarios.run(main.main, autostart: false, () => {
     on_machine(() => io.make_folders("shelf"))
@@ -53,10 +63,4 @@ pub fn Trouble.during(self, scene: fn()) {
     :folder_away => put_folder_back()
     :disk_full => set_disk_fault(:ok)
   }
-}
-
-// The evenings in the file.
-pub fn shelved() -> List<Entry> {
-  contents = read_file_bytes(shelf_book) else return []
-  (book_file.decode(contents) else panic("it isn't a book")).entries
 }
