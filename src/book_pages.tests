@@ -1,14 +1,6 @@
 import ./keys { backspace, ctrl_u, down, escape, up }
-import ./player { Player }
-import ./samples { book_of, entry_of, finished, missing, struck }
-
-// A player who has just opened a book of these evenings, from the title page.
-fn reading(entries: [Entry]) -> Player {
-  var player = Player.at_title(1, book_of(entries))
-  expect player.sees("B book")
-  player.types("b")
-  player
-}
+import ./player { Player, reading }
+import ./samples { entry_of, finished, missing, struck }
 
 test "an empty book says so, has no best score, and Esc goes back to the title page" {
   var player = reading([])
@@ -97,23 +89,6 @@ test "B does nothing in a pause, and is a letter at a table" {
   expect player.sees("The cookie will wait") and not player.sees("B book")
   player.types("\rb")
   expect player.sees("you will burn the rice")
-}
-
-// The seeds on the screen from the top down, as in "9 >8 7", where 8 is chosen.
-fn Player.seeds(edit self) -> Text {
-  @rows()
-    .filter_map(row => {
-      (pointer, rest) = row.cut_text("2027-01-08 ")
-      if pointer is "" | "> " { "{pointer.trim()}{(try rest).cut(' ').0}" } else { none }
-    })
-    .join(" ")
-}
-
-// Stands in for a save that brings news from another game.
-fn Player.hears_of(edit self, news: Entry) {
-  var found = copy @game.journal.book.value
-  found.put(news)
-  @game.sync((edit journal) => { journal = journal.settled(found) })
 }
 
 test "struck evenings aren't listed, and Up, Down and Enter pass over them" {

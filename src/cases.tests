@@ -5,34 +5,14 @@ import server/scenarios {
 }
 import ./keys { ctrl_c, ctrl_u, down, escape, never_true }
 import ./machine {
-  at_home, copy_of_book, entries_in, on_shelf, put_folder_back, shelf_book, take_folder_away,
-  with_shelf,
+  at_home, browsing, copy_of_book, entries_in, make_book_of_three, on_shelf, put_folder_back,
+  shelf_book, take_folder_away, with_shelf,
 }
 import ./main
-import ./onlooker { last_number }
 import ./running { Running, not_everything }
 import ./samples { old_book, struck, typed }
 
-fn Running.total(self) -> Int {
-  last_number(@rows().first_where(row => row.contains("Total")) else panic("there's no bill"))
-}
-
-fn Running.open_book(self) { @press("b", "Your book") }
-
-// Each of today's evenings on the screen, from its seed on.
-fn Running.evenings(self) -> List<Text> {
-  date = "{time.date(Clock.now())} "
-  @rows().filter_map(row => Text(try row.trim_prefix("> ").strip_prefix(date)))
-}
-
-// A new game, with the book open.
-fn reopened() -> Running {
-  game = Running("")
-  game.open_book()
-  game
-}
-
-// Case 1. Returns the evening's total.
+// Plays seed 7 into an empty book, and returns its total.
 fn first_evening() -> Int {
   game = Running("--seed 7")
   game.open_book()
@@ -43,7 +23,7 @@ fn first_evening() -> Int {
   expect 570 <= total <= 580 and game.rows().has("Seed 7") and not game.shows("Previous best")
   game.quit()
 
-  again = reopened()
+  again = browsing("")
   expect again.evenings() == ["7 ☆☆☆ {total} 1 of 5"] and again.shows("Best score   {total}")
   again.quit()
   total
@@ -52,7 +32,7 @@ fn first_evening() -> Int {
 test "an evening is kept, and solving its table in practice changes nothing else" with scenarios {
   at_home(() => {
     total = first_evening()
-    game = reopened()
+    game = browsing("")
     game.press("\r", "Enter practice")
     cookies = game.rows()[4..9].map(row => Text(row))
     expect cookies[0].starts_with("> ✓ you will find a coin 1 of 3 1")
@@ -70,7 +50,7 @@ test "an evening is kept, and solving its table in practice changes nothing else
     expect game.shows("False for 3 of 3") and not game.shows("Not saved")
     game.process.signal(:kill)
 
-    again = reopened()
+    again = browsing("")
     expect again.evenings() == ["7 ☆☆☆ {total} 2 of 5"] and again.shows("Best score   {total}")
     again.press("\r", "Enter practice")
     expect again.rows()[4..9] == [cookies[0].replace("1 of 3", "1 of 3 solved")] + cookies[1..]
@@ -102,7 +82,7 @@ test "an empty cookie outlasts SIGKILL, and only its table can be practiced" wit
     game.press("", "no fortune inside")
     game.process.signal(:kill)
 
-    again = reopened()
+    again = browsing("")
     expect again.evenings() == ["20 ★★☆ 0 0 of 1 unfinished"] and not again.shows("Best")
     again.press("\r", "Enter practice")
     expect again.rows()[4..].size == 2 and again.rows()[4] == "> ✗ (an empty cookie) 0"
@@ -122,7 +102,7 @@ test "an evening counts from its first table, and not from the title page" with 
       expect game.process.wait_for_exit(1s) == 0
     }
 
-    expect reopened().evenings()
+    expect browsing("").evenings()
       == ["21 ★★★ 0 0 of 0 unfinished replay", "21 ★★★ 0 0 of 0 unfinished"]
   })
 }
@@ -161,30 +141,6 @@ test "a file that isn't a book is left alone, and the book has this run's evenin
     game.quit()
     expect read_file("greeting") == "hello"
   })
-}
-
-// Y's answer has been drawn once the question has gone.
-fn Running.strike(self) {
-  @press("x", "Strike the")
-  @press("y", "Esc back")
-}
-
-fn Running.ignores(self, keys: [Str]) {
-  before = @rows()
-  for key in keys {
-    @process.type_text(key)
-    wait(200ms)
-    expect @rows() == before
-  }
-}
-
-// Plays seeds 7 and 8, up to the second bill. Returns their totals.
-fn Running.play_two_evenings(self) -> (Int, Int) {
-  @play_evening(["f", "l b f"])
-  first = @total()
-  @play_evening(["r b f"])
-  expect 570 <= first <= 580 and 385 <= @total() <= 390
-  (first, @total())
 }
 
 test "only Y strikes an evening, and it stays gone after SIGKILL" with scenarios {
@@ -250,7 +206,7 @@ test "the bill follows what's struck, and keeps its own cookies, total and seed"
       == cookies_and_total + ["Seed 8", "Enter another evening B book Q quit Struck"]
 
     game.next_table()
-    expect reopened().evenings() == ["9 ★★★ 0 0 of 0 unfinished"]
+    expect browsing("").evenings() == ["9 ★★★ 0 0 of 0 unfinished"]
   })
 }
 
@@ -276,7 +232,7 @@ test "an evening that another game strikes plays on, says so, and doesn't come b
     first.press(escape, "The cookie will wait")
     first.quit()
     second.quit()
-    expect reopened().evenings() == ["31 ★★★ 0 0 of 0 unfinished"]
+    expect browsing("").evenings() == ["31 ★★★ 0 0 of 0 unfinished"]
   })
 }
 
@@ -320,7 +276,7 @@ test "a strike that can't be written is warned of, and saved by the next B" with
     earlier.quit()
     left: List<Text> = ["7 ☆☆☆ {total_7} 1 of 5"]
 
-    game = reopened()
+    game = browsing("")
     set_disk_fault(:full)
     game.strike()
     expect game.evenings() == left and game.shows("Not saved")
@@ -333,7 +289,7 @@ test "a strike that can't be written is warned of, and saved by the next B" with
     game.open_book()
     expect game.evenings() == left and not game.shows("Not saved")
     game.quit()
-    expect reopened().evenings() == left
+    expect browsing("").evenings() == left
   })
 }
 
@@ -345,25 +301,6 @@ test "Ctrl-C quits from the question, and keys typed after Q strike nothing" wit
     game.process.type_text(keys)
     expect game.process.wait_for_exit(1s) == exit_code and read_file_bytes("book") == old_book()
   })
-}
-
-// A new game, with the shelf's book open.
-fn browsing() -> Running {
-  game = on_shelf(50)
-  game.open_book()
-  game
-}
-
-fn Running.seeds(self) -> Text { @evenings().map(row => Text(row.cut(' ').0)).join(" ") }
-
-// Plays seeds 7 and 8, and begins seed 9. Returns seed 7's total, which is the best score.
-fn make_book_of_three() -> Int {
-  game = on_shelf(7)
-  (total_7, _) = game.play_two_evenings()
-  game.next_table()
-  game.press(escape, "The cookie will wait")
-  game.quit()
-  total_7
 }
 
 test "X names the score that another game has saved since the list was opened" with scenarios {

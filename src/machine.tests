@@ -3,6 +3,7 @@ import io
 import server/scenarios { main_host, read_file_bytes, set_disk_fault, write_file }
 import ./book { Entry }
 import ./disk { saved_entries }
+import ./keys { escape }
 import ./main
 import ./running { Running }
 
@@ -31,6 +32,23 @@ pub fn with_shelf(scene: fn()) {
 }
 
 pub fn on_shelf(seed: Int) -> Running { Running("--book {shelf_book} --seed {seed}") }
+
+// A new game, with the book open.
+pub fn browsing(arguments: Str = "--book {shelf_book} --seed 50") -> Running {
+  game = Running(arguments)
+  game.open_book()
+  game
+}
+
+// Plays seeds 7 and 8, and begins seed 9. Returns seed 7's total, which is the best score.
+pub fn make_book_of_three() -> Int {
+  game = on_shelf(7)
+  (total_7, _) = game.play_two_evenings()
+  game.next_table()
+  game.press(escape, "The cookie will wait")
+  game.quit()
+  total_7
+}
 
 pub fn take_folder_away() { on_machine(() => io.rename("shelf", "away")) }
 

@@ -1,13 +1,15 @@
 // Plays the game through its view, which a Session runs with no terminal.
 import extra/term_ui as ui
 import extra/tui { Frame }
-import ./book { Book }
+import ./book { Book, Entry }
 import ./disk { book_on_disk }
+import ./draft { sentence }
 import ./game { Game }
 import ./journal { Journal }
 import ./keys { never_true }
-import ./onlooker { chosen_row, rows_of }
-import ./samples { today }
+import ./onlooker { Sight, chosen_row, look_at, rows_of }
+import ./party { Person }
+import ./samples { book_of, today }
 import ./view
 
 pub data Player { game: Game, session: ui.Session, has_file: Bool = false }
@@ -22,6 +24,14 @@ pub fn Player.new(seed: Int = 1) -> Player {
   var player = Player.at_title(seed)
   expect player.sees("Enter start")
   player.types("\r")
+  player
+}
+
+// A player who has just opened a book of these evenings, from the title page.
+pub fn reading(entries: [Entry]) -> Player {
+  var player = Player.at_title(1, book_of(entries))
+  expect player.sees("B book")
+  player.types("b")
   player
 }
 
@@ -85,3 +95,31 @@ pub fn Player.plays_out(edit self, fortunes: [Str]) {
 pub fn Player.rows(edit self) -> List<Text> { rows_of(@frame().text()) }
 
 pub fn Player.chosen(edit self) -> Text { chosen_row(@frame().text()) }
+
+pub fn Player.house_fortune(self) -> Text { sentence(@game.app.evening.party.house_fortune) }
+
+// Reads the table's page, which has to show just the party that's judged, each in the right group.
+pub fn Player.looks(edit self) -> Sight {
+  sight = look_at(@frame().text())
+  party = @game.app.evening.party
+  expect sight.diners.map(row => Person { name: row.name, week: row.week }) == party.diners
+  expect sight.passersby.map(row => Person { name: row.name, week: row.week }) == party.passersby
+  sight
+}
+
+// The seeds on the screen from the top down, as in "9 >8 7", where 8 is chosen.
+pub fn Player.seeds(edit self) -> Text {
+  @rows()
+    .filter_map(row => {
+      (pointer, rest) = row.cut_text("2027-01-08 ")
+      if pointer is "" | "> " { "{pointer.trim()}{(try rest).cut(' ').0}" } else { none }
+    })
+    .join(" ")
+}
+
+// Stands in for a save that brings news from another game.
+pub fn Player.hears_of(edit self, news: Entry) {
+  var found = copy @game.journal.book.value
+  found.put(news)
+  @game.sync((edit journal) => { journal = journal.settled(found) })
+}

@@ -14,7 +14,7 @@ fn practicing() -> Player {
   player
 }
 
-fn Player.looks(edit self) -> Sight { look_at_practice(@frame().text()) }
+fn Player.looks_at_practice(edit self) -> Sight { look_at_practice(@frame().text()) }
 
 fn Player.tries(edit self, keys: Str) {
   @jots(keys)
@@ -30,10 +30,10 @@ test "a practice table has no clock, stars or score, and nothing hardens" {
   expect before[0] == "Fortunes That Come True Table 1 of 8 Practice"
     and before[1].starts_with("Diners")
   expect before.last() == "Space end word Enter serve Backspace erase Ctrl-U clear ? rules Esc back"
-  expect player.looks().diners.map(row => row.name) == ["Tess", "Gus"]
-  expect player.looks().passersby.map(row => row.name) == ["Lena", "Kofi", "Vik"]
+  expect player.looks_at_practice().diners.map(row => row.name) == ["Tess", "Gus"]
+  expect player.looks_at_practice().passersby.map(row => row.name) == ["Lena", "Kofi", "Vik"]
   player.waits(100s)
-  expect player.rows() == before and player.looks().slip == "you will"
+  expect player.rows() == before and player.looks_at_practice().slip == "you will"
 }
 
 test "the message names a diner or counts the passersby, and Enter gives my words back" {
@@ -51,7 +51,7 @@ test "the message names a diner or counts the passersby, and Enter gives my word
     expect player.rows().last_items(2)
       == [news, "Enter edit Tab see the house's fortune ? rules Esc back"]
     player.types("\t")
-    expect player.looks().slip == "you will kiss someone before you lose something"
+    expect player.looks_at_practice().slip == "you will kiss someone before you lose something"
     player.types("\r")
     expect player.frame().text() == writing.text() and player.frame().cursor == writing.cursor
   }
@@ -65,7 +65,7 @@ test "an unfinished fortune isn't served, and the house's isn't shown before a v
   expect player.sees("\"q\" can't come next") and not player.session.has_quit()
   player.types("{ctrl_u}s\r\t\r{ctrl_u}")
   expect player.sees("The week goes by… Monday")
-    and player.looks().slip == "you will sing in public"
+    and player.looks_at_practice().slip == "you will sing in public"
 }
 
 test "? shows the rules until the next key, which does nothing else" {
@@ -97,7 +97,7 @@ test "solving a table is all that the book remembers, and for that evening alone
   expect player.rows().last() == "Up/Down choose Enter practice Esc back Q quit"
 
   player.types("\r")
-  expect player.looks().slip == "you will"
+  expect player.looks_at_practice().slip == "you will"
   player.tries("s")
   expect player.entries()[0].is_solved(0)
 }
@@ -118,10 +118,10 @@ test "each table is practiced as it was dealt, and judged as the screen says" (
   player.types("b\r")
   for course, fortune in fortunes {
     player.types("\r")
-    expect player.looks().diners == dealt[course].diners
-    expect player.looks().passersby == dealt[course].passersby
+    expect player.looks_at_practice().diners == dealt[course].diners
+    expect player.looks_at_practice().passersby == dealt[course].passersby
     player.tries(sentence(fortune))
-    sight = player.looks()
+    sight = player.looks_at_practice()
     expect (sight.diners + sight.passersby).all(row => row.mark == sight.mark_due(row))
     expect player.sees("doesn't come true") == (sight.reward(0) is none)
     expect player.entries()[0].is_solved(course) == (sight.reward(0) == 100 * sight.passersby.size)

@@ -1,8 +1,9 @@
 // Plays the real main on a simulated machine, where several games can share a disk.
+import time
 import extra/tui
-import server/scenarios { HostProcess, becomes_true, start_command }
+import server/scenarios { HostProcess, becomes_true, start_command, wait }
 import ./keys { ctrl_c, never_true }
-import ./onlooker { chosen_row, rows_of }
+import ./onlooker { chosen_row, last_number, rows_of }
 
 pub data Running { process: HostProcess }
 
@@ -57,4 +58,43 @@ pub fn Running.last_words(self, key: Str = "q") -> Text {
   @process.type_text(key)
   expect @process.wait_for_exit(5s) == if key == ctrl_c { 130 } else { 0 }
   @rows().join("\n")
+}
+
+pub fn Running.total(self) -> Int {
+  last_number(@rows().first_where(row => row.contains("Total")) else panic("there's no bill"))
+}
+
+// Plays seeds 7 and 8, up to the second bill. Returns their totals.
+pub fn Running.play_two_evenings(self) -> (Int, Int) {
+  @play_evening(["f", "l b f"])
+  first = @total()
+  @play_evening(["r b f"])
+  expect 570 <= first <= 580 and 385 <= @total() <= 390
+  (first, @total())
+}
+
+pub fn Running.open_book(self) { @press("b", "Your book") }
+
+// Each of today's evenings on the screen, from its seed on.
+pub fn Running.evenings(self) -> List<Text> {
+  date = "{time.date(Clock.now())} "
+  @rows().filter_map(row => Text(try row.trim_prefix("> ").strip_prefix(date)))
+}
+
+// The seeds of those evenings, as in "9 8 7".
+pub fn Running.seeds(self) -> Text { @evenings().map(row => Text(row.cut(' ').0)).join(" ") }
+
+// Y's answer has been drawn once the question has gone.
+pub fn Running.strike(self) {
+  @press("x", "Strike the")
+  @press("y", "Esc back")
+}
+
+pub fn Running.ignores(self, keys: [Str]) {
+  before = @rows()
+  for key in keys {
+    @process.type_text(key)
+    wait(200ms)
+    expect @rows() == before
+  }
 }

@@ -2,8 +2,7 @@ import ./app { App }
 import ./draft { sentence }
 import ./fortune { Fortune, Link }
 import ./keys { backspace, ctrl_u, escape }
-import ./onlooker { Sight, follows_rule, keys_by_rules, last_number, look_at, offers_on }
-import ./party { Person }
+import ./onlooker { follows_rule, keys_by_rules, last_number, offers_on }
 import ./player { Player }
 import ./samples {
   book_of, entry_of, every_prediction, every_week_of, finished, keys_with_every_word, main_words,
@@ -12,8 +11,6 @@ import ./samples {
 
 const unfinished_news = "The cookie hardened before the fortune was finished. You lose a star."
 const blank_news = "The cookie hardened with no fortune inside. You lose a star."
-
-fn Player.house_fortune(self) -> Text { sentence(@game.app.evening.party.house_fortune) }
 
 test "the slip shows the fortune in full, and what it means" {
   var player = Player.new()
@@ -430,15 +427,6 @@ test "either code for Backspace erases" {
   var player = Player.new()
   player.types("sx{each(backspace, "\x08")}")
   expect player.sees("you will sing in public")
-}
-
-// Reads the table's page, which has to show just the party that's judged, each in the right group.
-fn Player.looks(edit self) -> Sight {
-  sight = look_at(@frame().text())
-  party = @game.app.evening.party
-  expect sight.diners.map(row => Person { name: row.name, week: row.week }) == party.diners
-  expect sight.passersby.map(row => Person { name: row.name, week: row.week }) == party.passersby
-  sight
 }
 
 test "the week plays out a day at a time, and each mark waits for its day" {
