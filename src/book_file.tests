@@ -3,7 +3,6 @@ import system { FakeDisk }
 import tasks
 import ./book { Entry }
 import ./cookie { Cookie }
-import ./disk { book_on_disk, opened, save, saved_entries, strike }
 import ./samples { entry_of, finished, missing, old_book, struck, today }
 
 with Fs, Disk, FileInfo, FileControl = FakeDisk.new()

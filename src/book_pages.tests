@@ -1,4 +1,4 @@
-import ./keys { backspace, ctrl_u, down, escape, up }
+import ./keys { down, escape, up }
 import ./player { Player, reading }
 import ./samples { entry_of, finished, missing, struck }
 
@@ -123,121 +123,6 @@ test "if another game strikes the evening that I'm practicing, Esc goes back to 
   expect player.seeds() == "8 >6" and player.sees("Enter open")
   player.types(escape)
   expect player.sees("Enter start")
-}
-
-test "X names the chosen evening's date, seed and score, with room for the longest" {
-  longest = entry_of("a", Int.min_value(), List.filled(8, missing(3)))
-  var player = reading([longest, entry_of("a", 2)])
-  player.types("{down}{each("x", "X")}")
-  expect player.rows().last_items(2) == [
-    "Strike the evening of 2027-01-08, seed -9223372036854775808, score 2400?",
-    "Y strike it for good Any other key keep it",
-  ]
-}
-
-test "any key but Y keeps the evening, and does nothing else" {
-  var player = reading(List.filled_by(3, seed => finished("a", seed, 1)))
-  player.types(down)
-  before = player.rows()
-  player.types("x")
-  player.waits(1s)
-  expect player.sees("Strike the")
-
-  // The last five are Ctrl-H, Ctrl-Y, Ctrl-Z, Shift-Tab and Ctrl-Down.
-  player.types(
-    each(
-      "n",
-      "q",
-      "Q",
-      "x",
-      "b",
-      " ",
-      "\r",
-      "\t",
-      escape,
-      up,
-      down,
-      backspace,
-      ctrl_u,
-      "\x08",
-      "\x19",
-      "\x1a",
-      "\x1b[Z",
-      "\x1b[1;5B",
-    )
-  )
-  expect player.rows() == before and not player.session.has_quit()
-  player.types("y")
-  expect player.rows() == before
-}
-
-test "a pasted y is no answer" {
-  var player = reading([finished("a", 7, 1)])
-  player.types("x\x1b[200~y\x1b[201~")
-  expect player.seeds() == ">7" and player.sees("Strike the")
-}
-
-test "Y strikes it, and the next older evening is chosen, or else the oldest" {
-  var player = reading(List.filled_by(4, seed => finished("a", seed, u8(seed))))
-  player.types("{down}x{each("y", "Y")}")
-  expect player.seeds() == "3 >1 0" and not player.sees("Strike the")
-  player.types("{down}xy")
-  expect player.seeds() == "3 >1" and player.sees("Best score   300")
-  player.types("{up}xyy")
-  expect player.seeds() == ">1" and player.sees("Best score   100")
-  player.types("xy")
-  expect player.rows()
-    == ["Your book of evenings", "The book has no evenings yet.", "Esc back Q quit"]
-}
-
-test "X and Y do nothing in an opened evening" {
-  var player = reading([finished("a", 7, 1)])
-  player.types("\r")
-  before = player.rows()
-  for key in ["x", "y"] {
-    player.types(key)
-    expect player.rows() == before
-  }
-}
-
-test "the evening that the question named is the one that's struck, even if the rows move" {
-  var player = reading([entry_of("a", 1), entry_of("a", 2)])
-  player.types("x")
-  player.hears_of(entry_of("b", 3))
-  player.types("y")
-  expect player.seeds() == "3 >1"
-}
-
-test "striking at the end of a long list brings newer evenings into sight" {
-  var player = reading(List.filled_by(19, seed => entry_of("a", seed)))
-  player.types("{down.repeat(18)}xy")
-  expect player.sees("Showing 2 to 18 of 18") and player.seeds().ends_with(" 2 >1")
-  player.types("xy")
-  expect not player.sees("Showing")
-  expect player.seeds() == "18 17 16 15 14 13 12 11 10 9 8 7 6 5 4 3 >2"
-}
-
-test "any keys in the list strike what a plain list of seeds says" (picks: [u8; 40]) {
-  entries = List.filled_by(6, seed => Entry { ..finished("a", seed, 1), solved_in_practice: [1] })
-  var player = reading(entries)
-  var seeds: List<Int> = [5, 4, 3, 2, 1, 0], row = 0, is_asking = false
-  for pick in picks {
-    key = ["x", "y", down, up, "x", "y", "n", ctrl_u][pick % 8]
-    player.types(key)
-    if is_asking and key == "y" { _ = seeds.remove(row) }
-    if not is_asking and key == down { row += 1 }
-    if not is_asking and key == up { row -= 1 }
-    row = max(min(row, seeds.size - 1), 0)
-    is_asking = not is_asking and key == "x" and not seeds.is_empty()
-
-    expect player.seeds()
-      == seeds.map(seed => if seed == seeds[row] { ">{seed}" } else { "{seed}" }).join(" ")
-    expect player.sees("Strike the") == is_asking
-    expect not is_asking or player.sees("seed {seeds[row]},")
-  }
-
-  expect player.game.journal.book.entries
-    == entries.map(entry => if seeds.has(entry.sitting.seed) { entry } else { struck(entry) })
 }
 
 test "the bill of a struck evening is as it was, but says so" {

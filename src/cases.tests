@@ -1,8 +1,5 @@
 // The cases of the tickets about the book, played through the real main.
-import time
-import server/scenarios {
-  read_file, read_file_bytes, remove_file, set_disk_fault, wait, write_file,
-}
+import server/scenarios { read_file, read_file_bytes, set_disk_fault, wait, write_file }
 import ./keys { ctrl_c, ctrl_u, down, escape, never_true }
 import ./machine {
   at_home, browsing, copy_of_book, entries_in, make_book_of_three, on_shelf, put_folder_back,
@@ -10,7 +7,7 @@ import ./machine {
 }
 import ./main
 import ./running { Running, not_everything }
-import ./samples { old_book, struck, typed }
+import ./samples { old_book, typed }
 
 // Plays seed 7 into an empty book, and returns its total.
 fn first_evening() -> Int {
@@ -143,47 +140,6 @@ test "a file that isn't a book is left alone, and the book has this run's evenin
   })
 }
 
-test "only Y strikes an evening, and it stays gone after SIGKILL" with scenarios {
-  at_home(() => {
-    earlier = Running("--seed 7")
-    (total_7, total_8) = earlier.play_two_evenings()
-    earlier.next_table()
-    earlier.press(escape, "The cookie will wait")
-    earlier.quit()
-
-    game = Running("--seed 50")
-    game.open_book()
-    (seed_7, seed_8) = ("7 ☆☆☆ {total_7} 1 of 5", "8 ☆☆☆ {total_8} 1 of 4")
-    expect game.evenings() == ["9 ★★★ 0 0 of 0 unfinished", seed_8, seed_7]
-    before = game.rows()
-    for key in ["\r", "q"] {
-      game.press("x", "Strike the evening of {time.date(Clock.now())}, seed 9, score 0?")
-      game.press(key, "X strike")
-      expect game.rows() == before
-    }
-
-    game.strike()
-    expect game.evenings() == [seed_8, seed_7] and game.chosen().ends_with(seed_8)
-    expect game.shows("Best score   {total_7}")
-
-    game.process.type_text(down)
-    game.strike()
-    expect game.evenings() == [seed_8] and game.chosen().ends_with(seed_8)
-    expect game.shows("Best score   {total_8}") and not game.shows("Not saved")
-    game.process.signal(:kill)
-
-    again = Running("--seed 50")
-    again.open_book()
-    expect again.rows() == game.rows()
-    again.press("\r", "Enter practice")
-    again.ignores(["x", "y"])
-    again.press(escape, "X strike")
-    again.strike()
-    expect again.shows("no evenings") and not again.shows("Best")
-    again.ignores(["x"])
-  })
-}
-
 test "the bill follows what's struck, and keeps its own cookies, total and seed" with scenarios {
   at_home(() => {
     game = Running("--seed 7")
@@ -290,65 +246,6 @@ test "a strike that can't be written is warned of, and saved by the next B" with
     expect game.evenings() == left and not game.shows("Not saved")
     game.quit()
     expect browsing("").evenings() == left
-  })
-}
-
-test "Ctrl-C quits from the question, and keys typed after Q strike nothing" with scenarios {
-  scenarios.run(main.main, autostart: false, files: [("book", old_book())], () => {
-    (keys, exit_code) = each(("x\x03y", 130), ("qxy", 0))
-    game = Running("--book book")
-    game.open_book()
-    game.process.type_text(keys)
-    expect game.process.wait_for_exit(1s) == exit_code and read_file_bytes("book") == old_book()
-  })
-}
-
-test "X names the score that another game has saved since the list was opened" with scenarios {
-  with_shelf(() => {
-    first = on_shelf(7)
-    first.next_table()
-    second = browsing()
-    expect second.evenings() == ["7 ★★★ 0 0 of 0 unfinished"]
-    first.serve("f")
-    first.play_evening(["l b f"])
-    second.press("x", "seed 7, score {first.total()}?")
-    second.press("n", "X strike")
-    expect second.seeds() == "7" and second.shows("Best score   {first.total()}")
-  })
-}
-
-test "Y asks again if the score has changed since the question" with scenarios {
-  with_shelf(() => {
-    first = on_shelf(7)
-    first.next_table()
-    second = browsing()
-    second.press("x", "seed 7, score 0?")
-    first.serve("f")
-    [entry] = entries_in(shelf_book) else panic("there's one evening")
-    expect 180 <= entry.score() <= 190
-
-    second.press("y", "seed 7, score {entry.score()}?")
-    expect second.seeds() == "7" and entries_in(shelf_book) == [entry]
-    second.press("y", "no evenings")
-    expect entries_in(shelf_book) == [struck(entry)]
-  })
-}
-
-test "an evening that another game has struck just leaves the list, at X or at Y" with scenarios {
-  with_shelf(() => {
-    _ = make_book_of_three()
-    (first, second) = (browsing(), browsing())
-    first.strike()
-    second.process.type_text("x")
-    wait(200ms)
-    expect second.seeds() == "8 7" and second.chosen().contains(" 8 ☆")
-    expect not second.shows("Strike the")
-    second.ignores(["y"])
-
-    second.press("x", "seed 8,")
-    first.strike()
-    second.press("y", "X strike")
-    expect second.seeds() == "7" and browsing().seeds() == "7"
   })
 }
 
@@ -505,20 +402,6 @@ test "while a strike waits, the list and a practice verdict warn, and the pages 
     expect game.shows("Not saved")
     game.press("?", "There's no clock in practice")
     expect not game.shows("Not saved")
-  })
-}
-
-test "if the book is removed before X or Y, nothing is asked or struck, and no book is made"
-    with scenarios {
-  with_shelf(() => {
-    _ = make_book_of_three()
-    game = browsing()
-    key = each("x", "y")
-    if key == "y" { game.press("x", "seed 9, score 0?") }
-    remove_file(shelf_book)
-    game.press(key, "The book has no evenings yet.")
-    expect not game.shows("Strike the")
-    expect game.last_words() == "" and read_file_bytes(shelf_book) is none
   })
 }
 

@@ -2,7 +2,7 @@
 import io
 import server/scenarios { main_host, read_file_bytes, set_disk_fault, write_file }
 import ./book { Entry }
-import ./disk { saved_entries }
+import ./book_file { saved_entries }
 import ./keys { escape }
 import ./main
 import ./running { Running }

@@ -2,7 +2,7 @@
 import extra/term_ui as ui
 import extra/tui { Frame }
 import ./book { Book, Entry }
-import ./disk { book_on_disk }
+import ./book_file { book_on_disk }
 import ./draft { sentence }
 import ./game { Game }
 import ./journal { Journal }

@@ -1,7 +1,9 @@
 // A book's file on the test's own fake disk, with no program running.
+import system { FakeDisk }
 import ./book { Entry }
-import ./book_file { BookFile }
-import ./journal { Journal }
+
+// A test gets this disk by saying `with book_file`.
+with Fs, Disk, FileInfo, FileControl = FakeDisk.new()
 
 pub fn book_on_disk() -> BookFile { :named("book") }
 
