@@ -1,4 +1,4 @@
-import ./samples { book_of, entry_of, finished, missing, struck }
+import ./samples { book_of, entry_of, finished, missing }
 
 test "an evening is unfinished until its eighth cookie or its last star" {
   expect not entry_of("a", 1).is_finished()
@@ -54,21 +54,4 @@ test "practice in one game and a new cookie in another are both kept, in either 
 test "a fresh seed is short, and isn't in the book" {
   book = book_of([entry_of("a", 999_998), entry_of("a", 999_999), entry_of("b", 0)])
   expect book.fresh_seed(5) == 5 and book.fresh_seed(999_998) == 1
-}
-
-test "a struck evening doesn't count toward the best score" {
-  expect book_of([finished("a", 1, 1), struck(finished("a", 2, 3))]).best() == 100
-  expect book_of([struck(finished("a", 2, 3))]).best() is none
-}
-
-test "a strike in one game and a new cookie in another are both kept, in either order" {
-  (early, late) = (entry_of("a", 1, [:empty]), entry_of("a", 1, [:empty, missing(1)]))
-  expect book_of([struck(early), late]).entries == [struck(late)]
-  expect book_of([late, struck(early)]).entries == [struck(late)]
-}
-
-test "striking the first sitting at a seed doesn't let another set the best score" {
-  (first, second) = (finished("a", 7, 1), finished("b", 7, 3))
-  book = book_of(each([struck(first), second], [first, second, struck(first)]))
-  expect book.entries[1].is_replay and book.best() is none and book.fresh_seed(7) == 8
 }

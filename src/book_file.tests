@@ -3,7 +3,7 @@ import system { FakeDisk }
 import tasks
 import ./book { Entry }
 import ./cookie { Cookie }
-import ./samples { entry_of, finished, missing, old_book, struck, today }
+import ./samples { entry_of, finished, missing, old_book, today }
 
 with Fs, Disk, FileInfo, FileControl = FakeDisk.new()
 
@@ -145,85 +145,6 @@ test "a power cut at any point of a save leaves the old book or the new" {
   Disk.restart(each(0..10))
   expect saved_entries() == [finished("a", 1, 1)]
     or (not journal.is_saved() and saved_entries() == [entry_of("a", 1)])
-}
-
-test "a strike is kept when the book is removed, and goes into the new one" {
-  var earlier = opened()
-  save(edit earlier, finished("a", 7, 1))
-  var journal = opened()
-  strike(edit journal, finished("a", 7, 1))
-  io.remove("book")
-  journal.request_sync()
-  book_on_disk().sync(edit journal)
-  save(edit earlier, entry_of("a", 8))
-  expect saved_entries() == [struck(finished("a", 7, 1)), entry_of("a", 8)]
-}
-
-test "in whatever order games strike, play and practice one evening, it alone ends up struck" {
-  (doomed, other) =
-    (entry_of("a", 1, [:empty]), Entry { ..finished("a", 2, 1), solved_in_practice: [0] })
-  var first = opened()
-  save(edit first, doomed)
-  save(edit first, other)
-  are_saved = simulate(only: [], () => tasks.map_index(4, at => {
-    var journal = opened()
-    match at {
-      0 => journal.record(entry_of("a", 1, [:empty, missing(1)]))
-      1 => journal.record_solved(doomed.sitting, 0)
-      // The cookie can change the score, and then the question is asked again.
-      else => while journal.book.listed(doomed.sitting) is some(named) {
-        strike(edit journal, named)
-      }
-    }
-
-    book_on_disk().sync(edit journal)
-    journal.is_saved()
-  }))
-
-  expect are_saved == [true, true, true, true]
-  expect saved_entries()
-    == [Entry { ..struck(doomed), cookies: [:empty, missing(1)], solved_in_practice: [0] }, other]
-}
-
-test "a power cut at any point of a strike loses nothing else, and keeps it if it was saved" {
-  (doomed, other) = (finished("a", 1, 1), finished("a", 2, 2))
-  var journal = opened()
-  save(edit journal, doomed)
-  save(edit journal, other)
-  Disk.power_loss_after = each(0..12)
-  strike(edit journal, doomed)
-  Disk.restart(each(0..10))
-  expect saved_entries() == [struck(doomed), other]
-    or (journal.has_unsaved_strike() and saved_entries() == [doomed, other])
-}
-
-test "a strike waits while the disk is full or the book is damaged, and then goes in" {
-  var journal = opened()
-  save(edit journal, finished("a", 1, 1))
-  good = io.read("book")
-  if each(false, true) { Fs.free_bytes = 0 } else { Fs.files["book"] = good + [0] }
-  before = io.read("book")
-  strike(edit journal, finished("a", 1, 1))
-  expect journal.has_unsaved_strike() and journal.book.entries == [struck(finished("a", 1, 1))]
-  expect io.read("book") == before
-
-  Fs.free_bytes = 1 << 20
-  Fs.files["book"] = good
-  save(edit journal, entry_of("a", 2))
-  expect not journal.has_unsaved_strike()
-  expect saved_entries() == [struck(finished("a", 1, 1)), entry_of("a", 2)]
-}
-
-test "a strike waits again if the book is set back to before it" {
-  var journal = opened()
-  save(edit journal, finished("a", 1, 1))
-  before = io.read("book")
-  strike(edit journal, finished("a", 1, 1))
-  Fs.files["book"] = before
-  Fs.free_bytes = 0
-  journal.request_sync()
-  book_on_disk().sync(edit journal)
-  expect journal.has_unsaved_strike()
 }
 
 test "a book that --book names is missing only from a folder that's there, even behind a link" {

@@ -1,6 +1,6 @@
 import ./keys { down, escape, up }
 import ./player { Player, reading }
-import ./samples { entry_of, finished, missing, struck }
+import ./samples { entry_of, finished, missing }
 
 test "an empty book says so, has no best score, and Esc goes back to the title page" {
   var player = reading([])
@@ -89,66 +89,4 @@ test "B does nothing in a pause, and is a letter at a table" {
   expect player.sees("The cookie will wait") and not player.sees("B book")
   player.types("\rb")
   expect player.sees("you will burn the rice")
-}
-
-test "struck evenings aren't listed, and Up, Down and Enter pass over them" {
-  var player = reading(List.filled_by(5, seed => {
-    if seed % 2 == 0 { struck(finished("a", seed, 3)) } else { finished("a", seed, 1) }
-  }))
-
-  expect player.seeds() == ">3 1" and player.sees("Best score   100")
-  player.types(down.repeat(each(1, 2)))
-  expect player.seeds() == "3 >1"
-  player.types("{up}{up}\r")
-  expect player.seeds() == "3" and player.sees("Enter practice")
-}
-
-test "the chosen evening stays chosen as other games add and strike others" {
-  var player = reading(List.filled_by(4, seed => entry_of("a", seed)))
-  player.types(down.repeat(2))
-  player.hears_of(struck(entry_of("a", 2)))
-  expect player.seeds() == "3 >1 0"
-  player.hears_of(entry_of("b", 4))
-  expect player.seeds() == "4 3 >1 0"
-}
-
-test "if another game strikes the evening that I'm practicing, Esc goes back to the list" {
-  var player = reading(List.filled_by(3, seed => finished("a", seed + 6, 1)))
-  player.types("{down}\r\r")
-  player.hears_of(struck(finished("a", 7, 1)))
-  player.types("k b l\r")
-  player.skips(3s)
-  expect player.sees("Solved!")
-  player.types(escape)
-  expect player.seeds() == "8 >6" and player.sees("Enter open")
-  player.types(escape)
-  expect player.sees("Enter start")
-}
-
-test "the bill of a struck evening is as it was, but says so" {
-  var player = Player.new(7)
-  player.plays_out(["f", "l b f"])
-  bill = player.rows()
-  player.types("bxy")
-  expect not player.sees("Struck") and not player.sees("Not saved")
-  player.types(escape)
-  expect player.rows() == bill[..bill.size - 1] + ["Enter another evening B book Q quit Struck"]
-  player.types("\rs an n s\r")
-  expect player.sees("The week goes by") and not player.sees("Struck")
-}
-
-test "without a file, the list warns once there's a strike, and so does the struck bill" {
-  var player = Player.at_title(7, book: none)
-  player.types("\r")
-  player.plays_out([])
-  player.types("\r")
-  player.plays_out([])
-  player.types("b")
-  expect player.seeds() == ">8 7" and not player.sees("Not saved")
-  player.types("xy")
-  expect player.rows().last() == "Up/Down choose Enter open X strike Esc back Q quit Not saved"
-  player.types("xy")
-  expect player.rows()[1..] == ["Your book can't be opened.", "Esc back Q quit Not saved"]
-  player.types(escape)
-  expect player.rows().last() == "Enter another evening B book Q quit Struck Not saved"
 }

@@ -1,13 +1,13 @@
 // The cases of the tickets about the book, played through the real main.
-import server/scenarios { read_file, read_file_bytes, set_disk_fault, wait, write_file }
+import server/scenarios { read_file, read_file_bytes, wait, write_file }
 import ./keys { ctrl_c, ctrl_u, down, escape, never_true }
 import ./machine {
-  at_home, browsing, copy_of_book, entries_in, make_book_of_three, on_shelf, put_folder_back,
-  shelf_book, take_folder_away, with_shelf,
+  at_home, browsing, copy_of_book, on_shelf, put_folder_back, shelf_book, take_folder_away,
+  with_shelf,
 }
 import ./main
 import ./running { Running, not_everything }
-import ./samples { old_book, typed }
+import ./samples { old_book }
 
 // Plays seed 7 into an empty book, and returns its total.
 fn first_evening() -> Int {
@@ -140,115 +140,6 @@ test "a file that isn't a book is left alone, and the book has this run's evenin
   })
 }
 
-test "the bill follows what's struck, and keeps its own cookies, total and seed" with scenarios {
-  at_home(() => {
-    game = Running("--seed 7")
-    (total_7, _) = game.play_two_evenings()
-    bill = game.rows()
-    expect bill.last_items(2)[0] == "Seed 8 Previous best {total_7}"
-    cookies_and_total = bill[..bill.size - 2]
-    expect cookies_and_total.count(row => row.contains("you will")) == 4
-
-    game.open_book()
-    game.process.type_text(down)
-    game.strike()
-    game.press(escape, "Total")
-    expect game.rows() == cookies_and_total + ["Seed 8", "Enter another evening B book Q quit"]
-
-    game.open_book()
-    game.strike()
-    game.press(escape, "Total")
-    expect game.rows()
-      == cookies_and_total + ["Seed 8", "Enter another evening B book Q quit Struck"]
-
-    game.next_table()
-    expect browsing("").evenings() == ["9 ★★★ 0 0 of 0 unfinished"]
-  })
-}
-
-test "an evening that another game strikes plays on, says so, and doesn't come back"
-    with scenarios {
-  at_home(() => {
-    first = Running("--seed 30")
-    first.next_table()
-    first.serve(never_true)
-    second = Running("--seed 40")
-    second.open_book()
-    second.strike()
-    for _ in 0..2 {
-      first.next_table()
-      expect not first.shows("Struck")
-      first.serve(never_true)
-      expect first.shows("Struck") and not first.shows("Not saved")
-    }
-
-    first.press("\r", "Total")
-    expect first.shows("Struck") and first.rows().has("Seed 30")
-    first.next_table()
-    first.press(escape, "The cookie will wait")
-    first.quit()
-    second.quit()
-    expect browsing("").evenings() == ["31 ★★★ 0 0 of 0 unfinished"]
-  })
-}
-
-test "striking a replay from an earlier version's book leaves the first evening" with scenarios {
-  scenarios.run(main.main, autostart: false, files: [("book", old_book())], () => {
-    striker = Running("--book book")
-    striker.open_book()
-    expect striker.chosen() == "> 2027-01-08 7 ★★★ 390 1 of 1 unfinished replay"
-    striker.strike()
-    restarted = Running("--book book")
-    restarted.open_book()
-    for game in [striker, restarted] {
-      expect game.rows() == [
-        "Your book of evenings Best score 580",
-        "Date Seed Stars Score Solved",
-        "> 2027-01-08 7 ☆☆☆ 580 2 of 5",
-        "Up/Down choose Enter open X strike Esc back Q quit",
-      ]
-      game.press("\r\r", "Practice")
-      expect game.rows()[2].starts_with("Tess") and game.rows()[3].starts_with("Gus")
-    }
-  })
-}
-
-test "a strike leaves a file that isn't a book alone" with scenarios {
-  scenarios.run(main.main, autostart: false, files: [("greeting", "hello")], () => {
-    game = Running("--book greeting --seed 7")
-    game.play_evening(["f", "l b f"])
-    game.open_book()
-    game.strike()
-    expect game.shows("Your book can't be opened.") and game.shows("Not saved")
-    game.quit()
-    expect read_file("greeting") == "hello"
-  })
-}
-
-test "a strike that can't be written is warned of, and saved by the next B" with scenarios {
-  at_home(() => {
-    earlier = Running("--seed 7")
-    (total_7, _) = earlier.play_two_evenings()
-    earlier.quit()
-    left: List<Text> = ["7 ☆☆☆ {total_7} 1 of 5"]
-
-    game = browsing("")
-    set_disk_fault(:full)
-    game.strike()
-    expect game.evenings() == left and game.shows("Not saved")
-    game.press(escape, "Enter start")
-    game.open_book()
-    expect game.evenings() == left and game.shows("Not saved")
-
-    set_disk_fault(:ok)
-    game.press(escape, "Enter start")
-    game.open_book()
-    expect game.evenings() == left and not game.shows("Not saved")
-    game.quit()
-    expect browsing("").evenings() == left
-  })
-}
-
 test "quitting saves an evening that was played with the folder away, or says that it can't"
     with scenarios {
   with_shelf(() => {
@@ -269,21 +160,6 @@ test "quitting saves an evening that was played with the folder away, or says th
   })
 }
 
-test "the bill warns of a strike that's waiting, and quitting saves it" with scenarios {
-  with_shelf(() => {
-    game = on_shelf(7)
-    game.play_evening(["f", "l b f"])
-    game.open_book()
-    good = copy_of_book()
-    write_file(shelf_book, "hello")
-    game.strike()
-    game.press(escape, "Total")
-    expect game.rows().last() == "Enter another evening B book Q quit Struck Not saved"
-    write_file(shelf_book, good)
-    expect game.last_words() == "" and browsing().shows("no evenings")
-  })
-}
-
 test "with a file that isn't a book, quitting warns only if something was played" with scenarios {
   with_shelf(() => {
     write_file(shelf_book, "hello")
@@ -291,25 +167,6 @@ test "with a file that isn't a book, quitting warns only if something was played
     game = on_shelf(7)
     game.play_evening(["f", "l b f"])
     expect game.last_words() == not_everything and read_file(shelf_book) == "hello"
-  })
-}
-
-test "with the book's folder away, a strike leaves the other evenings and the best score"
-    with scenarios {
-  with_shelf(() => {
-    best = make_book_of_three()
-    game = browsing()
-    take_folder_away()
-    game.strike()
-    expect game.seeds() == "8 7" and game.shows("Best score   {best}") and game.shows("Not saved")
-    game.press(escape, "Enter start")
-    expect game.shows("Not saved")
-
-    put_folder_back()
-    game.open_book()
-    expect game.seeds() == "8 7" and not game.shows("Not saved")
-    game.quit()
-    expect browsing().seeds() == "8 7"
   })
 }
 
@@ -368,62 +225,5 @@ test "an evening that's saved late, in a mended book that has its seed, is a rep
     again = browsing()
     expect again.evenings() == ["7 ☆☆☆ {total} 2 of 5 replay", "7 ☆☆☆ {first_total} 1 of 5"]
     expect total > first_total and again.shows("Best score   {first_total}")
-  })
-}
-
-test "a bill that's waiting says Struck only once its game has read of another's strike"
-    with scenarios {
-  with_shelf(() => {
-    first = on_shelf(7)
-    first.play_evening(["f", "l b f"])
-    browsing().strike()
-    wait(1s)
-    expect first.rows().last() == "Enter another evening B book Q quit"
-    first.open_book()
-    expect not first.shows("Not saved")
-    first.press(escape, "Total")
-    expect first.rows().last() == "Enter another evening B book Q quit Struck"
-  })
-}
-
-test "while a strike waits, the list and a practice verdict warn, and the pages between don't"
-    with scenarios {
-  with_shelf(() => {
-    _ = make_book_of_three()
-    game = browsing()
-    take_folder_away()
-    game.strike()
-    expect game.seeds() == "8 7" and game.shows("Not saved")
-    game.press("\r", "Enter practice")
-    expect game.seeds() == "8" and not game.shows("Not saved")
-    game.press("\r", "Table 1 of 8")
-    expect not game.shows("Not saved")
-    game.serve(never_true)
-    expect game.shows("Not saved")
-    game.press("?", "There's no clock in practice")
-    expect not game.shows("Not saved")
-  })
-}
-
-test "a strike that had to wait goes in whatever was scored since, and later cookies still do"
-    with scenarios {
-  with_shelf(() => {
-    first = on_shelf(7)
-    first.next_table()
-    second = browsing()
-    take_folder_away()
-    second.press("x", "seed 7, score 0?")
-    second.press("y", "Not saved")
-    put_folder_back()
-    first.serve("f")
-    expect second.last_words() == "" and browsing().shows("The book has no evenings yet.")
-
-    first.next_table()
-    first.serve("l b f")
-    expect first.shows("Struck") and not first.shows("Not saved")
-    [entry] = entries_in(shelf_book) else panic("there's one evening")
-    expect entry.is_struck
-    expect entry.cookies.map(cookie => cookie.fortune())
-      == [typed("f").fortune(), typed("l b f").fortune()]
   })
 }

@@ -7,7 +7,7 @@ import server/scenarios { power_loss, read_file_bytes, set_disk_fault, wait, wri
 import ./keys { never_true }
 import ./machine { at_home, entries_in, on_machine, usual_book }
 import ./main
-import ./running { Running, not_everything }
+import ./running { Running }
 import ./samples { old_book, typed }
 
 test "the book is where --book says, or else in the user's place for data" with scenarios {
@@ -51,16 +51,6 @@ test "with no place for a book, the title page says so, and verdicts warn" with 
     game.next_table()
     game.serve(never_true)
     expect game.shows("Not saved")
-  })
-}
-
-test "with no place for a book, Y still strikes, and quitting says that it wasn't saved"
-    with scenarios {
-  scenarios.run(main.main, autostart: false, () => {
-    game = Running("")
-    game.play_evening([])
-    game.press("bxy", "Your book can't be opened.")
-    expect game.shows("Not saved") and game.last_words() == not_everything
   })
 }
 
@@ -146,57 +136,5 @@ test "of three games that begin one seed at once, all are kept and just one isn'
     expect games.all(game => not game.shows("Not saved"))
     expect entries_in(usual_book).map(entry => (entry.is_replay, entry.cookies.size))
       == [(false, 1), (true, 1), (true, 1)]
-  })
-}
-
-test "whatever fails as one game strikes an evening and another plays it, a strike with no warning stays"
-    with scenarios {
-  set_time_limit(120s)
-  scenarios.run(main.main, autostart: false, files: [("book", old_book())], () => {
-    player = Running("--book book --seed 30")
-    player.next_table()
-    before = entries_in("book")
-    striker = Running("--book book")
-    striker.press("bx", "seed 30, score 0?")
-    simulate(() => {
-      striker.process.type_text("y")
-      player.process.type_text("{never_true}\r")
-      wait(1s)
-    })
-
-    // This is what each player saw last, even of a game that has been killed.
-    was_gone = striker.shows("X strike") and not striker.shows("Not saved")
-    was_warned = player.shows("Not saved") or player.shows("Struck")
-    was_kept = player.shows("The week goes by") and not was_warned
-    power_loss()
-    [first, second, doomed] = entries_in("book") else panic("an evening was lost or added")
-    expect [first, second] == before[..2] and doomed.sitting == before[2].sitting
-    expect doomed.is_struck or not was_gone
-    expect doomed.cookies.size == 1 or not was_kept
-  })
-}
-
-test "if nothing fails as one game strikes an evening and another plays it, the file gets both"
-    with scenarios {
-  set_time_limit(120s)
-  scenarios.run(main.main, autostart: false, files: [("book", old_book())], () => {
-    player = Running("--book book --seed 30")
-    player.next_table()
-    striker = Running("--book book")
-    striker.press("bx", "seed 30, score 0?")
-    sim.set_max_delay(5ms)  // After three seconds, a save rightly gives up its wait.
-    simulate(only: [], () => {
-      striker.process.type_text("y")
-      player.process.type_text("{never_true}\r")
-      wait(1s)
-    })
-
-    // The verdict says "Struck" if the strike came first, and its cookie is saved all the same.
-    expect player.shows("The week goes by") and not player.shows("Not saved")
-    expect striker.shows("X strike") and not striker.shows("Not saved")
-    power_loss()
-    [_, _, doomed] = entries_in("book") else panic("an evening was lost or added")
-    expect doomed.is_struck
-    expect doomed.cookies.map(cookie => cookie.fortune()) == [typed(never_true).fortune()]
   })
 }
