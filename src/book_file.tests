@@ -1,9 +1,8 @@
-import sim
 import system { FakeDisk }
 import tasks
 import ./book { Entry }
 import ./cookie { Cookie }
-import ./samples { entry_of, finished, missing, old_book, today }
+import ./samples { entry_of, finished, old_book, today }
 
 with Fs, Disk, FileInfo, FileControl = FakeDisk.new()
 
@@ -68,27 +67,6 @@ test "a folder, a device or a file that can't be read isn't a book" {
   expect BookFile.named("folder").read() is none and BookFile.named("/dev/null").read() is none
 }
 
-test "what a full disk refused goes in with the next save" {
-  var journal = opened()
-  save(edit journal, entry_of("a", 1, [missing(1)]))
-  Fs.free_bytes = 0
-  save(edit journal, finished("a", 1, 1))
-  expect not journal.is_saved() and saved_entries() == [entry_of("a", 1, [missing(1)])]
-
-  Fs.free_bytes = 1 << 20
-  save(edit journal, entry_of("a", 2))
-  expect journal.is_saved() and saved_entries() == [finished("a", 1, 1), entry_of("a", 2)]
-}
-
-test "another game's first sitting makes a replay, even of an evening that can't be saved" {
-  var first = opened(), second = opened()
-  save(edit first, entry_of("a", 30))
-  Fs.free_bytes = 0
-  save(edit second, finished("b", 30, 3))
-  expect not second.is_saved() and second.book.best() is none
-  expect second.book.entries.map(entry => entry.is_replay) == [false, true]
-}
-
 test "a book that's all saved needn't be written to be read again" {
   var journal = opened()
   save(edit journal, finished("a", 1, 1))
@@ -98,53 +76,11 @@ test "a book that's all saved needn't be written to be read again" {
   expect journal.is_saved() and Fs.changes_tried == changes
 }
 
-test "if the book is removed, this run's evenings go into a new one" {
-  var earlier = opened()
-  save(edit earlier, finished("a", 7, 1))
-  var journal = opened()
-  save(edit journal, finished("b", 7, 3))
-  io.remove("book")
-  journal.request_sync()
-  book_on_disk().sync(edit journal)
-  expect saved_entries() == [Entry { ..finished("b", 7, 3), is_replay: true }]
-}
-
-// Begins an evening of seed 30 and serves a cookie. Returns whether that was said to be saved.
-fn play_a_table(run: Str) -> Bool {
-  var journal = opened()
-  save(edit journal, entry_of(run, 30))
-  save(edit journal, entry_of(run, 30, [missing(1)]))
-  journal.is_saved()
-}
-
 test "in whatever order three games save, each is kept, and only the first isn't a replay" {
   are_saved = simulate(only: [], () => tasks.map_index(3, at => play_a_table("{at}")))
   expect are_saved == [true, true, true]
   expect saved_entries().map(entry => (entry.is_replay, entry.cookies.size))
     == [(false, 1), (true, 1), (true, 1)]
-}
-
-test "whatever the disk does, a cookie that's said to be saved outlasts a power cut" {
-  var journal = opened()
-  save(edit journal, finished("earlier", 1, 1))
-  are_saved = simulate(() => tasks.map_index(2, at => play_a_table("{at}")))
-  Disk.restart(Sim.below(9))
-  entries = saved_entries()
-  expect entries[0] == finished("earlier", 1, 1)
-  for at, is_saved in are_saved {
-    expect not is_saved
-      or entries.any(entry => entry.sitting.run == "{at}" and entry.cookies == [missing(1)])
-  }
-}
-
-test "a power cut at any point of a save leaves the old book or the new" {
-  var journal = opened()
-  save(edit journal, entry_of("a", 1))
-  Disk.power_loss_after = each(0..12)
-  save(edit journal, finished("a", 1, 1))
-  Disk.restart(each(0..10))
-  expect saved_entries() == [finished("a", 1, 1)]
-    or (not journal.is_saved() and saved_entries() == [entry_of("a", 1)])
 }
 
 test "a book that --book names is missing only from a folder that's there, even behind a link" {

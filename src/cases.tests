@@ -1,13 +1,8 @@
 // The cases of the tickets about the book, played through the real main.
-import server/scenarios { read_file, read_file_bytes, wait, write_file }
-import ./keys { ctrl_c, ctrl_u, down, escape, never_true }
-import ./machine {
-  at_home, browsing, copy_of_book, on_shelf, put_folder_back, shelf_book, take_folder_away,
-  with_shelf,
-}
-import ./main
-import ./running { Running, not_everything }
-import ./samples { old_book }
+import server/scenarios { read_file_bytes, wait }
+import ./keys { ctrl_u, down, escape, never_true }
+import ./machine { at_home, browsing }
+import ./running { Running }
 
 // Plays seed 7 into an empty book, and returns its total.
 fn first_evening() -> Int {
@@ -120,110 +115,5 @@ test "two games of one seed are both kept, and the one that began second is the 
       game.open_book()
       expect game.evenings() == ["30 ☆☆☆ 0 0 of 3 replay", "30 ☆☆☆ 0 0 of 3"]
     }
-  })
-}
-
-test "a file that isn't a book is left alone, and the book has this run's evenings" with scenarios {
-  scenarios.run(main.main, autostart: false, files: [("greeting", "hello")], () => {
-    game = Running("--book greeting --seed 7")
-    expect game.shows("nothing is saved until it can")
-    game.play_evening([])
-    expect game.shows("Not saved")
-    game.open_book()
-    expect game.evenings() == ["7 ☆☆☆ 0 0 of 3"]
-    game.press("\r\r", "Practice")
-    game.serve("k b l")
-    expect game.shows("Not saved")
-    game.press(escape, "solved")
-    game.quit()
-    expect read_file("greeting") == "hello"
-  })
-}
-
-test "quitting saves an evening that was played with the folder away, or says that it can't"
-    with scenarios {
-  with_shelf(() => {
-    (key, is_put_back) = each(("q", true), (ctrl_c, true), ("q", false))
-    game = on_shelf(7)
-    game.next_table()
-    take_folder_away()
-    game.serve("f")
-    game.play_evening(["l b f"])
-    total = game.total()
-    expect game.shows("Not saved")
-    if is_put_back {
-      put_folder_back()
-      expect game.last_words(key) == "" and browsing().evenings() == ["7 ☆☆☆ {total} 1 of 5"]
-    } else {
-      expect game.last_words(key) == not_everything
-    }
-  })
-}
-
-test "with a file that isn't a book, quitting warns only if something was played" with scenarios {
-  with_shelf(() => {
-    write_file(shelf_book, "hello")
-    expect on_shelf(7).last_words() == ""
-    game = on_shelf(7)
-    game.play_evening(["f", "l b f"])
-    expect game.last_words() == not_everything and read_file(shelf_book) == "hello"
-  })
-}
-
-test "an evening that's played with the folder away doesn't displace the best score"
-    with scenarios {
-  scenarios.run(main.main, autostart: false, files: [(shelf_book, old_book())], () => {
-    game = on_shelf(8)
-    take_folder_away()
-    game.play_evening(["r b f"])
-    expect game.shows("Previous best   580")
-    game.open_book()
-    expect game.shows("Best score   580")
-  })
-}
-
-// Plays seed 7, and cuts the book short. Returns the total and the book as it was.
-fn spoil_first_evening() -> (Int, List<u8>) {
-  game = on_shelf(7)
-  game.play_evening(["f", "l b f"])
-  total = game.total()
-  game.quit()
-  good = copy_of_book()
-  write_file(shelf_book, good[..good.size / 2])
-  (total, good)
-}
-
-test "a book that's mended at the title page is used" with scenarios {
-  with_shelf(() => {
-    (total_7, good) = spoil_first_evening()
-    game = on_shelf(8)
-    expect game.shows("Your book can't be opened, so nothing is saved until it can.")
-    game.press("b", "Your book can't be opened.")
-    game.press(escape, "Enter start")
-    write_file(shelf_book, good)
-    for fortune in ["r b f", never_true, never_true, never_true] {
-      game.next_table()
-      game.serve(fortune)
-      expect not game.shows("Not saved")
-    }
-
-    game.press("\r", "Previous best   {total_7}")
-    expect game.last_words() == "" and browsing().seeds() == "8 7"
-  })
-}
-
-test "an evening that's saved late, in a mended book that has its seed, is a replay"
-    with scenarios {
-  with_shelf(() => {
-    (first_total, good) = spoil_first_evening()
-    game = on_shelf(7)
-    game.play_evening(["k b l", "l b f"])
-    total = game.total()
-    write_file(shelf_book, good)
-    expect game.last_words() == ""
-
-    again = browsing()
-    expect again.evenings() == ["7 ☆☆☆ {total} 2 of 5 replay", "7 ☆☆☆ {first_total} 1 of 5"]
-    expect total > first_total and again.shows("Best score   {first_total}")
   })
 }

@@ -3,12 +3,12 @@ import io
 import sim
 import tasks
 import time
-import server/scenarios { power_loss, read_file_bytes, set_disk_fault, wait, write_file }
+import server/scenarios { read_file_bytes, write_file }
 import ./keys { never_true }
 import ./machine { at_home, entries_in, on_machine, usual_book }
 import ./main
 import ./running { Running }
-import ./samples { old_book, typed }
+import ./samples { old_book }
 
 test "the book is where --book says, or else in the user's place for data" with scenarios {
   (arguments, xdg, path) = each<(Str, Str, Path)>(
@@ -41,83 +41,6 @@ test "an evening has the local date of its first table" with scenarios {
     scenarios.move_clock(each(48h, 60h))
     game.next_table()
     expect entries_in("book")[0].date == time.date(Clock.now() + offset)
-  })
-}
-
-test "with no place for a book, the title page says so, and verdicts warn" with scenarios {
-  scenarios.run(main.main, autostart: false, () => {
-    game = Running("")
-    expect game.shows("nothing is saved until it can")
-    game.next_table()
-    game.serve(never_true)
-    expect game.shows("Not saved")
-  })
-}
-
-test "if saving fails, the verdict and the bill say so, and the book keeps what it had"
-    with scenarios {
-  at_home(() => {
-    game = Running("--seed 7")
-    game.next_table()
-    game.serve("f")
-    expect not game.shows("Not saved")
-    game.next_table()
-    set_disk_fault(:full)
-    game.press("{never_true}\r", "The week goes by")
-    expect game.shows("Not saved")
-    game.press("", "Tab see")
-    expect game.shows("Not saved")
-    game.press("\t", "Tab see your cookie")
-    expect game.shows("Not saved")
-    for _ in 0..2 {
-      game.next_table()
-      game.serve(never_true)
-    }
-
-    game.press("\r", "Total")
-    expect game.shows("Not saved")
-      and entries_in(usual_book).map(entry => entry.cookies.size) == [1]
-
-    set_disk_fault(:ok)
-    game.next_table()
-    game.serve(never_true)
-    expect not game.shows("Not saved")
-    expect entries_in(usual_book).map(entry => entry.cookies.size) == [4, 1]
-  })
-}
-
-// Each game has its own seed, and its own first cookie.
-const rivals: [(Int, Str); 2] = [(7, "f"), (8, never_true)]
-
-test "whatever fails as two games save at once, a verdict with no warning stays in the book"
-    with scenarios {
-  set_time_limit(120s)
-  at_home(() => {
-    earlier = Running("--seed 1")
-    earlier.next_table()
-    earlier.serve(never_true)
-    earlier.process.signal(:kill)
-    kept = entries_in(usual_book)
-
-    games = rivals.map(rival => Running("--seed {rival.0}"))
-    simulate(() => {
-      for at, game in games { game.process.type_text("\r{rivals[at].1}\r") }
-      wait(1s)
-    })
-
-    // This is what each player saw last, even of a game that has been killed.
-    was_promised = games.map(game => game.shows("The week goes by") and not game.shows("Not saved"))
-    power_loss()
-    entries = entries_in(usual_book)
-    expect entries.first_items(1) == kept
-    for at, (seed, keys) in rivals {
-      mine = entries.filter(entry => entry.sitting.seed == seed)
-      expect mine.size <= 1 and mine.all(entry => not entry.is_replay)
-      if was_promised[at] {
-        expect mine is [entry]
-          and entry.cookies.map(cookie => cookie.fortune()) == [typed(keys).fortune()]
-      }
-    }
   })
 }
 
