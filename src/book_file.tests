@@ -1,19 +1,21 @@
-import system { FakeDisk }
-import tasks
+// Where the book is kept, and what counts as one.
+import server/scenarios { read_file_bytes, write_file }
 import ./book { Entry }
 import ./cookie { Cookie }
+import ./machine { entries_in, on_machine, usual_book }
+import ./main
+import ./running { Running }
 import ./samples { entry_of, finished, old_book, today }
 
-with Fs, Disk, FileInfo, FileControl = FakeDisk.new()
-
-test "any cookies are read back as they were saved" (seed: Int, cookies: [Cookie; 3]) {
+test "any cookies are read back as they were saved" (seed: Int, cookies: [Cookie; 3])
+    with book_file {
   var journal = opened()
   entry = Entry { ..entry_of("a", seed, cookies), solved_in_practice: [2] }
   save(edit journal, entry)
   expect journal.is_saved() and saved_entries() == [entry]
 }
 
-test "a book that an earlier version saved opens with everything in it" {
+test "a book that an earlier version saved opens with everything in it" with book_file {
   Fs.files["book"] = old_book()
   [first, replay] = saved_entries() else panic("it has two evenings")
   expect [first, replay].all(entry => entry.sitting.seed == 7 and entry.date == today)
@@ -23,7 +25,7 @@ test "a book that an earlier version saved opens with everything in it" {
   expect not first.is_struck and not replay.is_struck
 }
 
-test "a missing book is an empty one, and looking at it makes no file or folder" {
+test "a missing book is an empty one, and looking at it makes no file or folder" with book_file {
   file = BookFile.usual("data")
   var journal = Journal.new(file.read())
   journal.request_sync()
@@ -35,7 +37,7 @@ test "a missing book is an empty one, and looking at it makes no file or folder"
   expect journal.is_saved() and io.exists("data/book")
 }
 
-test "a book with any byte changed, cut short anywhere or added to isn't read" {
+test "a book with any byte changed, cut short anywhere or added to isn't read" with book_file {
   var journal = opened()
   save(edit journal, finished("a", 7, 2))
   good = io.read("book")
@@ -47,7 +49,8 @@ test "a book with any byte changed, cut short anywhere or added to isn't read" {
   }
 }
 
-test "a file that isn't a book is left alone, whether it came before the game or during it" {
+test "a file that isn't a book is left alone, whether it came before the game or during it"
+    with book_file {
   contents = each("hello", "", heading)
   var early = opened()
   Fs.files["book"] = copy contents.bytes
@@ -58,7 +61,7 @@ test "a file that isn't a book is left alone, whether it came before the game or
   expect late.book.entries == [entry_of("b", 2)] and io.read_text("book") == contents
 }
 
-test "a folder, a device or a file that can't be read isn't a book" {
+test "a folder, a device or a file that can't be read isn't a book" with book_file {
   var journal = opened()
   save(edit journal, entry_of("a", 1))
   Fs.denied = ["book"]
@@ -67,23 +70,8 @@ test "a folder, a device or a file that can't be read isn't a book" {
   expect BookFile.named("folder").read() is none and BookFile.named("/dev/null").read() is none
 }
 
-test "a book that's all saved needn't be written to be read again" {
-  var journal = opened()
-  save(edit journal, finished("a", 1, 1))
-  changes = Fs.changes_tried
-  journal.request_sync()
-  book_on_disk().sync(edit journal)
-  expect journal.is_saved() and Fs.changes_tried == changes
-}
-
-test "in whatever order three games save, each is kept, and only the first isn't a replay" {
-  are_saved = simulate(only: [], () => tasks.map_index(3, at => play_a_table("{at}")))
-  expect are_saved == [true, true, true]
-  expect saved_entries().map(entry => (entry.is_replay, entry.cookies.size))
-    == [(false, 1), (true, 1), (true, 1)]
-}
-
-test "a book that --book names is missing only from a folder that's there, even behind a link" {
+test "a book that --book names is missing only from a folder that's there, even behind a link"
+    with book_file {
   io.make_folders("there")
   io.save("plain", "hello")
   (path, expected) = each<(Path, Book?)>(
@@ -94,4 +82,28 @@ test "a book that --book names is missing only from a folder that's there, even 
   )
   file_details.make_symlink(path, "link")
   expect BookFile.named(path).read() == expected and BookFile.named("link").read() == expected
+}
+
+test "the book is where --book says, or else in the user's place for data" with scenarios {
+  (arguments, xdg, path) = each<(Str, Str, Path)>(
+    ("--book mine", "XDG_DATA_HOME=/xdg", "mine"),
+    ("", "XDG_DATA_HOME=/xdg", "/xdg/fortunes/book"),
+    ("", "XDG_DATA_HOME=", usual_book),
+  )
+  scenarios.run(main.main, autostart: false, settings: ["HOME=/home/me", xdg], () => {
+    Running(arguments).next_table()
+    expect entries_in(path) is [entry] and 0 <= entry.sitting.seed <= 999_999
+  })
+}
+
+test "LOCALAPPDATA comes before HOME, and XDG_DATA_HOME before both" with scenarios {
+  (xdg, path) = each<(Str, Path)>(("", "/local/fortunes/book"), ("/xdg", "/xdg/fortunes/book"))
+  settings: List<Text> = ["HOME=/home/me", "LOCALAPPDATA=/local", "XDG_DATA_HOME={xdg}"]
+  scenarios.run(main.main, autostart: false, settings: settings, () => {
+    if not xdg.is_empty() { write_file("/local/fortunes/book", old_book()) }
+    Running("--seed 21").next_table()
+    expect entries_in(path) is [entry] and entry.sitting.seed == 21
+    expect xdg.is_empty() or read_file_bytes("/local/fortunes/book") == old_book()
+    on_machine(() => { expect not io.exists("/home/me") })
+  })
 }

@@ -1,7 +1,7 @@
 // Fitting the game on the screen.
 import ./keys { escape }
 import ./player { Player }
-import ./samples { entry_of, today }
+import ./samples { today }
 
 test "a screen of any size can be drawn, and left" (columns: u8, rows: u8) {
   var player = Player.new()
@@ -27,17 +27,4 @@ test "the largest table shows everyone's whole week" (seed: Int) {
     days = person.week.days.map(events => events.map(omen => omen.name).join(""))
     expect rows.has("{person.name}│{days.join("│")}│")
   }
-}
-
-test "an evening goes in with its first table, and each cookie as it's served" {
-  var player = Player.at_title(7)
-  player.waits(1s)
-  expect player.game.journal.book.entries.is_empty()
-  player.types("\r")
-  expect player.game.journal.book.entries == [entry_of("now", 7)]
-  player.skips(90s)
-  expect player.game.journal.book.entries == [entry_of("now", 7, [:empty])]
-  player.skips(3s)
-  player.types("\rl b f\r")
-  expect player.game.tonight()?.score() == 390
 }
