@@ -35,7 +35,7 @@ fn encode(book: Book) -> List<u8> {
   concat([heading, crc.crc32(0, body).be_bytes(), body])
 }
 
-pub fn decode(contents: [u8]) -> Book? {
+fn decode(contents: [u8]) -> Book? {
   rest = try contents.strip_prefix(heading)
   checksum = try rest.be32(0)
   if checksum != crc.crc32(0, rest[4..]) { return none }

@@ -86,6 +86,8 @@ pub fn Reader.press(edit self, key: Key, book: Book) {
 
   place = listing.places.get(row) else return
   self = Reader { page, chosen: book.entries[place].sitting, top: listing.top }
+
+  // Nothing stops a file from having one sitting twice, and only the later is found by name.
   @close_if_unlisted(book)
 }
 

@@ -1,5 +1,4 @@
-// What becomes of an evening that has been struck. striking.tests has the question that comes
-// first.
+// What becomes of an evening that has been struck. striking.tests has the question before that.
 import io
 import sim
 import tasks
