@@ -100,6 +100,17 @@ test "a served fortune is scored, and Enter brings the next table" {
   expect player.sees("Table 2 of 8") and player.sees("90s")
 }
 
+test "the first table in README.md goes as it says" {
+  var player = Player.new(7)
+  player.types("l af k")
+  player.skips(10s)
+  player.types("\r")
+  player.skips(3s)
+  expect player.looks().slip == "you will lose something after you kiss someone"
+  expect player.sees("✓ Tess") and player.sees("✓ Gus")
+  expect player.sees("Uncanny! False for 3 of 3 passersby: 3 × 100 + 80 for time = 380")
+}
+
 test "a false fortune goes to a diner that it fails, and Tab shows the house's" {
   var player = Player.new()
   player.types("find\r")
