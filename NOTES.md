@@ -51,6 +51,7 @@ These are the ones that neither SPEC.md nor README.md gives.
 - The clock also stops while the window is under 80 by 24 or the program is suspended, and resuming
   can cost a tenth of a second. Ticks that are missed, as on a very slow terminal or each time that
   the window shrinks too far, are the player's gain.
+- Alt and a key count as Esc and then that key.
 
 ### Seeds, the book and practice
 - Without `--seed`, the seed is one of 0 to 999999 that the book doesn't have at the start, even as a
@@ -60,14 +61,15 @@ These are the ones that neither SPEC.md nor README.md gives.
   UTC if TZ names a zone that the machine doesn't have.
 - The bill and an opened evening cut a long fortune short, with an ellipsis.
 - The book is read at each save, at the bill, and at B, X and Y. What wasn't saved is tried again
-  then, and other games' evenings and strikes don't show until then.
+  then, and other games' evenings and strikes don't show until then, even on a bill that's waiting.
 - In practice, Q is a letter, and a table is solved as the fortune is served, even if Esc cuts the
   week short. The week waits while the rules show. The key that closes them does nothing else, except
   that Ctrl-Z also suspends the game, and Ctrl-C quits.
 
 ### Striking
 - At the question, Ctrl-Z keeps the evening and doesn't suspend the game. Pasted text is no answer.
-- If the chosen evening is no longer in the book at X or Y, nothing is asked or struck.
+- X and Y each go by the book as it is now, or as it was last read if it can't be read. If the chosen
+  evening has gone from it, or another game has struck it, it just leaves the list.
 - The score is compared once, at Y. A strike that has to wait goes in later, whatever the evening has
   scored since.
 - A struck evening is crossed out and not erased: the file still has its cookies. If I'm practicing
@@ -83,8 +85,13 @@ These are the ones that neither SPEC.md nor README.md gives.
 - "Not saved" shows from the moment that a cookie is served, in practice too, and goes once everything
   is in. A struck evening's verdicts say just "Struck". Its bill, the list and the title page say "Not
   saved" only while a strike is waiting.
-- The title page's warning that the book can't be opened stays until B, and doesn't come back once
-  the book has been read.
+- While the book can't be read, the best score goes by the list, and an empty list says "Your book
+  can't be opened." If that's so from the start, the title page warns too. Its warning stays until B,
+  and doesn't come back once the book has been read.
+- An evening that could never be saved leaves no trace, so its seed can still set the best score. One
+  that's saved late is a replay if the book has its seed by then.
+- Books from before striking still open. The game of that time can't open one that this game has
+  saved, and leaves it alone.
 - If the book is removed or set back during a run, the evenings that this run played, struck or
   solved a table of are saved again, and the struck ones stay struck. That holds even if the usual
   folder went too.
